@@ -1,6 +1,6 @@
 // Shares out whole pixels by weight. What one taker has no capacity for goes to the others.
 
-// The largest length or weight. The product of two has to fit in an Int.
+// The largest length or weight. It keeps the totals of a row far inside an Int.
 pub const max_number = 1_000_000_000
 
 pub type Pixels = Int where 0 <= it <= max_number
@@ -20,7 +20,7 @@ fn Slot.taken(self) -> Pixels {
 }
 
 // The pixels that are left for the takers that aren't full, and the total of their weights.
-data Pool { pixels: Pixels, weight: Int }
+data Pool { pixels: Size, weight: Int }
 
 fn Pool.overfills(self, slot: Slot) -> Bool {
   i128(slot.open_weight()) * @pixels > i128(slot.taker.capacity) * @weight
@@ -87,16 +87,16 @@ fn round_shares(slots: [Slot], pool: Pool) -> List<Int> {
     invariant (shares.sum() - slots[..at].sum(s => s.taken())) * pool.weight + carry
       == pool.pixels * slots[..at].sum(s => s.open_weight()) + pool.weight / 2
 
-    due = slot.open_weight() * pool.pixels + carry
-    shares.push(slot.taken() + due / pool.weight)
-    carry = due % pool.weight
+    due = i128(slot.open_weight()) * pool.pixels + carry
+    shares.push(slot.taken() + Int(due / pool.weight))
+    carry = Int(due % pool.weight)
   }
 
   shares
 }
 
 // Returns each taker's share of `pixels`.
-pub fn share_out(pixels: Pixels, takers: [Taker]) -> List<Int> {
+pub fn share_out(pixels: Size, takers: [Taker]) -> List<Int> {
   claim terminates
   claim result.size == takers.size and result.sum() <= pixels
   claim every i, taker in takers { 0 <= result[i] <= taker.capacity }

@@ -1,0 +1,119 @@
+// Fits children side by side on one line.
+import ./sharing { Pixels, Taker, Weight }
+
+// How a child is configured. It starts at `basis`, and grows or shrinks from there by its weights.
+pub data Sizing {
+  min: Pixels = 0,
+  basis: Pixels = 0,
+  max: Pixels = sharing.max_number,
+  grow: Weight = 1,
+  shrink: Weight = 1,
+} where min <= basis <= max
+
+pub fn Sizing.fixed(width: Pixels) -> Sizing { Sizing { min: width, basis: width, max: width } }
+
+pub fn Sizing.smallest(self) -> Pixels {
+  if @shrink == 0 { @basis } else { @min }
+}
+
+pub fn Sizing.largest(self) -> Pixels {
+  if @grow == 0 { @basis } else { @max }
+}
+
+pub data Line { children: List<Sizing>, widths: List<Pixels>, spare: Int, overflow: Int }
+
+pub spec fn accounts_for(line: Line, gap: Int, width: Int) -> Bool {
+  line.widths.sum() + gap * max(line.widths.size - 1, 0) + line.spare - line.overflow == width
+    and min(line.spare, line.overflow) == 0
+}
+
+pub spec fn is_within_limits(line: Line) -> Bool {
+  line.widths.size == line.children.size
+    and every i, child in line.children { child.smallest() <= line.widths[i] <= child.largest() }
+}
+
+// The width of the narrowest line that holds these children.
+pub spec fn needed_width(children: [Sizing], gap: Int) -> Int {
+  children.sum(child => child.smallest()) + gap * max(children.size - 1, 0)
+}
+
+type Direction = grow | shrink
+
+fn Sizing.taker(self, direction: Direction) -> Taker {
+  match direction {
+    :grow => Taker { weight: @grow, capacity: @max - @basis }
+    :shrink => Taker { weight: @shrink, capacity: @basis - @min }
+  }
+}
+
+// Returns widths that add up to `room`, or come as close to it as the children's limits allow.
+fn stretch(children: [Sizing], room: Int) -> List<Pixels> {
+  claim result.size == children.size
+  claim every i, child in children { child.smallest() <= result[i] <= child.largest() }
+  claim if result.sum() < room {
+    every i, child in children { result[i] == child.largest() }
+  }
+
+  claim if result.sum() > room {
+    every i, child in children { result[i] == child.smallest() }
+  }
+
+  claim every i, a in children {
+    every j, b in children {
+      if a == b { result[i] <= result[j] + 1 }
+    }
+  }
+
+  free = room - children.sum(child => child.basis)
+  direction: Direction = if free >= 0 { :grow } else { :shrink }
+  shares = sharing.share_out(free.abs(), children.map(child => child.taker(direction)))
+
+  var widths = List<Pixels>()
+  for at, child in children {
+    invariant widths.size == at
+    invariant every i in 0..at {
+      widths[i] == children[i].basis + if free >= 0 { shares[i] } else { -shares[i] }
+    }
+
+    invariant widths.sum()
+      == children[..at].sum(c => c.basis)
+        + if free >= 0 { shares[..at].sum() } else { -shares[..at].sum() }
+
+    widths.push(match direction {
+      :grow => child.basis + shares[at]
+      :shrink => child.basis - shares[at]
+    })
+  }
+
+  widths
+}
+
+pub fn fit(children: [Sizing], gap: Pixels, width: Pixels) -> Line {
+  claim result.children == children
+  claim accounts_for(result, gap, width) and is_within_limits(result)
+  claim every i, a in children {
+    every j, b in children {
+      if a == b { result.widths[i] <= result.widths[j] + 1 }
+    }
+  }
+
+  claim if result.spare > 0 {
+    every i, child in children { result.widths[i] == child.largest() }
+  }
+
+  claim result.overflow == max(needed_width(children, gap) - width, 0)
+
+  room = width - gap * max(children.size - 1, 0)
+  widths = stretch(children, room)
+  left_over = room - widths.sum()
+  proof sum_at_most(children.map(child => child.smallest()), widths)
+  prove if left_over < 0 { widths == children.map(child => child.smallest()) }
+  Line { children, widths, spare: max(left_over, 0), overflow: max(-left_over, 0) }
+}
+
+pub proof fn sum_at_most(lower: [Pixels], higher: [Pixels]) {
+  require lower.size == higher.size, every i in 0..lower.size { lower[i] <= higher[i] }
+  claim lower.sum() <= higher.sum()
+
+  if lower.size > 0 { sum_at_most(lower[1..], higher[1..]) }
+}
