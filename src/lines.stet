@@ -32,6 +32,16 @@ pub spec fn is_within_limits(line: Line) -> Bool {
     and every i, child in line.children { child.smallest() <= line.widths[i] <= child.largest() }
 }
 
+pub spec fn twins_match(a: Line, b: Line) -> Bool {
+  a.widths.size == a.children.size
+    and b.widths.size == b.children.size
+    and every i, child in a.children {
+      every j, other in b.children {
+        if child == other { -1 <= a.widths[i] - b.widths[j] <= 1 }
+      }
+    }
+}
+
 // The width of the narrowest line that holds these children.
 pub spec fn needed_width(children: [Sizing], gap: Int) -> Int {
   children.sum(child => child.smallest()) + gap * max(children.size - 1, 0)
@@ -91,12 +101,7 @@ fn stretch(children: [Sizing], room: Int) -> List<Pixels> {
 pub fn fit(children: [Sizing], gap: Pixels, width: Pixels) -> Line {
   claim result.children == children
   claim accounts_for(result, gap, width) and is_within_limits(result)
-  claim every i, a in children {
-    every j, b in children {
-      if a == b { result.widths[i] <= result.widths[j] + 1 }
-    }
-  }
-
+  claim twins_match(result, result)
   claim if result.spare > 0 {
     every i, child in children { result.widths[i] == child.largest() }
   }

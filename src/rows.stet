@@ -1,6 +1,7 @@
 // Lays out a row, on as many lines as it needs.
-import ./lines { Line, Sizing, accounts_for, is_within_limits, needed_width }
+import ./lines { Line, Sizing, accounts_for, is_within_limits, needed_width, twins_match }
 import ./sharing { Pixels }
+import ./twins
 
 pub data Row { children: List<Sizing>, gap: Pixels = 0, wraps: Bool = true }
 
@@ -34,12 +35,33 @@ fn Row.break_lines(self, width: Pixels) -> List<List<Sizing>> {
   groups
 }
 
+// The claims are rules 1 to 5 of NOTES.md, in order.
 pub fn Row.lay_out(self, width: Pixels) -> List<Line> {
-  claim result.size > 0 and result.map(line => line.children).flat_map(group => group) == @children
-  claim every line in result { accounts_for(line, @gap, width) and is_within_limits(line) }
+  claim every line in result { accounts_for(line, @gap, width) }
+  claim every line in result {
+    line.widths.size == line.children.size
+      and every i, child in line.children { child.min <= line.widths[i] <= child.max }
+  }
 
-  groups = @break_lines(width)
-  fitted = groups.map(group => lines.fit(group, @gap, width))
-  prove fitted.map(line => line.children) == groups
-  fitted
+  claim every a in result {
+    every b in result { twins_match(a, b) }
+  }
+
+  claim every line in result {
+    every i, child in line.children {
+      if line.spare > 0 and child.grow > 0 and line.widths[i] < child.max {
+        result.count(other => other.children.has(child)) > 1
+      }
+    }
+  }
+
+  claim every line in result {
+    line.overflow == max(needed_width(line.children, @gap) - width, 0)
+      and if line.overflow > 0 and @wraps { line.children.size == 1 }
+  }
+
+  claim result.map(line => line.children).flat_map(group => group) == @children
+  claim terminates
+
+  twins.fit_together(@break_lines(width), @gap, width)
 }

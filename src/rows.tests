@@ -21,3 +21,28 @@ test "a child that's wider than its row overflows on a line of its own" {
 test "an empty row is one line of spare room" {
   expect Row { children: [], gap: 8 }.lay_out(100).map(line => line.spare) == [100]
 }
+
+// With only a few kinds of child, most generated rows have twins on several lines.
+table Kind | sizing: Sizing {
+  card     | Sizing { min: 1000, basis: 1000 }
+  banner   | Sizing { min: 2000, basis: 2500, grow: 2 }
+  button   | Sizing { min: 400, basis: 900, max: 1200, shrink: 2 }
+  label    | Sizing { basis: 700, shrink: 0 }
+  icon     | Sizing.fixed(300)
+}
+
+// Holding a twin to a rounded width can free up to this much for each child, with weights up to 2.
+const rounding_per_child = 3
+
+test "twins are only held back by a line that's full" (kinds: List<Kind>, gap: u8, extra: u8) {
+  row = Row { children: kinds.map(kind => kind.sizing), gap }
+  for width in 2000..9000 by 701 {
+    fitted = row.lay_out(width + extra)
+    full = fitted.filter(line => line.spare <= rounding_per_child * line.children.size)
+    for line in fitted {
+      for i, child in line.children {
+        expect line.widths[i] == child.max or full.any(other => other.children.has(child))
+      }
+    }
+  }
+}
