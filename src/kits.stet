@@ -1,0 +1,143 @@
+// Reads a kit's JSON into layouts, with every spacing value and use of a component resolved.
+import json { Json }
+import ./layouts { Layout, NestedRow, Parent }
+import ./legacy { OldKit }
+import ./lines { Sizing }
+import ./rows { Row }
+import ./sharing { Pixels, Weight, max_number }
+
+// `layouts` has each component on its own, and then the customers' layouts.
+pub data Kit { layouts: List<Layout>, old_kit: OldKit }
+
+pub data InvalidKit { reason: Text }
+
+data KitJson {
+  spacing: Map<Text, Text> = Map(),
+  components: Map<Text, RowJson> = Map(),
+  layouts: Map<Text, RowJson> = Map(),
+}
+
+data RowJson { gap: Text?, wrap: Bool = true, children: List<ChildJson> }
+
+data ChildJson {
+  name: Text,
+  min: Pixels = 0,
+  basis: Pixels?,
+  max: Pixels = max_number,
+  grow: Weight = 1,
+  shrink: Weight = 1,
+  row: RowJson?,
+  component: Text?,
+}
+
+// The old module doesn't take a null for a missing field.
+KitJson is Json
+RowJson is Json { null_is_none = false }
+
+ChildJson is Json {
+  null_is_none = false
+  component as "use"
+}
+
+fn invalid(path: Str, reason: Str) -> InvalidKit { InvalidKit { reason: "{path}: {reason}" } }
+
+// Paths join names with slashes, and the change notes put them in backticks.
+fn check_name(name: Str, within_path: Str) {
+  if name.is_blank() or name.chars.any(c => c is '/' | '`' or c.is_unsafe_to_print()) {
+    fail invalid(
+      within_path,
+      "the name {json.quote(name)} is blank, or has a slash, a backtick or a control character",
+    )
+  }
+}
+
+fn ChildJson.sizing(self, path: Str) -> Sizing {
+  basis = @basis else @min
+  if @min > @max { fail invalid(path, "min is above max") }
+  if not @min <= basis <= @max { fail invalid(path, "basis isn't between min and max") }
+  Sizing { min: @min, basis, max: @max, grow: @grow, shrink: @shrink }
+}
+
+// Where a row is in its layout. `owners` has that layout, and then each component around the row.
+data Position { path: Text, owners: List<Text>, parent: Parent? }
+
+// Adds `row` to `nested`, and then the rows inside it.
+fn KitJson.flatten(
+  self,
+  old_kit: OldKit,
+  row: RowJson,
+  position: Position,
+  edit nested: List<NestedRow>,
+) {
+  row_index = nested.size
+  nested.push(row.resolve(old_kit, position))
+
+  for child_index, child in row.children {
+    path = "{position.path}/{child.name}"
+    var inside = Position {
+      path,
+      owners: position.owners,
+      parent: Parent { row: row_index, child: child_index },
+    }
+
+    if child.component is some(name) {
+      if child.row is not none { fail invalid(path, "it has both a row and a use") }
+      component = @components.get(name) else fail invalid(path, "no component is named {name}")
+      if inside.owners.has(name) { fail invalid(path, "{name} is used inside itself") }
+      inside.owners.push(name)
+      @flatten(old_kit, component, inside, edit nested)
+    } else if child.row is some(inner) {
+      @flatten(old_kit, inner, inside, edit nested)
+    }
+  }
+}
+
+fn RowJson.resolve(self, old_kit: OldKit, position: Position) -> NestedRow {
+  Position { path, owners, parent } = position
+  var names = Set<Text>(), children = List<Sizing>()
+  for child in @children {
+    check_name(child.name, path)
+    if names.has(child.name) { fail invalid(path, "two children are named {child.name}") }
+    names.add(child.name)
+    children.push(child.sizing("{path}/{child.name}"))
+  }
+
+  gap: Pixels = match @gap {
+    some(value) => old_kit.spacing(value, max_number) catch e { fail invalid(path, e.reason) }
+    none => 0
+  }
+
+  NestedRow {
+    path,
+    owner: owners[owners.size - 1],
+    parent,
+    child_names: names.keys(),
+    row: Row { children, gap, wraps: @wrap },
+  }
+}
+
+pub fn parse(source: [u8]) -> Kit {
+  file = json.decode_strict<KitJson>(source) catch e {
+    fail InvalidKit { reason: e.public_message() }
+  }
+
+  old_kit = OldKit.open(source) catch e { fail invalid("the old module can't read it", e.message) }
+
+  var resolved = List<Layout>()
+  for name, row in file.components { resolved.push(file.layout(old_kit, name, row)) }
+  for name, row in file.layouts {
+    if file.components.has(name) { fail invalid(name, "it's both a component and a layout") }
+    resolved.push(file.layout(old_kit, name, row))
+  }
+
+  Kit { layouts: resolved, old_kit }
+}
+
+fn KitJson.layout(self, old_kit: OldKit, name: Str, row: RowJson) -> Layout {
+  is_component = @components.has(name)
+  check_name(name, if is_component { "components" } else { "layouts" })
+
+  var nested = List<NestedRow>()
+  @flatten(old_kit, row, Position { path: name, owners: [name], parent: none }, edit nested)
+  Layout { name, is_component, rows: nested }
+}

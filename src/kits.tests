@@ -1,0 +1,68 @@
+test "uses, inner rows, spacing and defaults are resolved" {
+  source = `
+    {"spacing": {"sm": "0.5rem", "gutter": "sm"},
+     "layouts": {"page": {"wrap": false, "children": [{"name": "a"}, {"name": "b", "use": "bar"}]}},
+     "components": {"bar": {"gap": "gutter", "children": [
+       {"name": "c", "min": 5, "row": {"gap": "3px", "children": []}}]}}}
+    `
+  kit = parse(source)
+  expect kit.layouts.map(layout => "{layout.name} {layout.is_component}")
+    == ["bar true", "page false"]
+
+  page = kit.layouts[1].rows
+  expect page.map(nested => "{nested.path} {nested.owner}")
+    == ["page page", "page/b bar", "page/b/c bar"]
+  expect page[1].parent == Parent { row: 0, child: 1 }
+    and page[2].parent == Parent { row: 1, child: 0 }
+  expect page.map(nested => nested.row) == [
+    Row { children: [Sizing {}, Sizing {}], wraps: false },
+    Row { children: [Sizing { min: 5, basis: 5 }], gap: 8 },
+    Row { children: [], gap: 3 },
+  ]
+}
+
+fn refusal(source: Str) -> Text {
+  _ = parse(source) catch e { return e.reason }
+  "accepted"
+}
+
+fn child_refusal(children: Str) -> Text {
+  refusal(`{"spacing": {"loop": "loop"}, "components": {"bar": {"children": [` + children + "]}}}")
+}
+
+test "limits that contradict each other are refused" {
+  expect child_refusal(`{"name": "a", "min": 2, "max": 1}`) == "bar/a: min is above max"
+  expect child_refusal(`{"name": "a", "min": 2, "basis": 1}`)
+    == "bar/a: basis isn't between min and max"
+  expect child_refusal(`{"name": "a", "max": 2, "basis": 3}`)
+    == "bar/a: basis isn't between min and max"
+}
+
+test "a field that's misspelled, null or out of range is refused" {
+  field = each(`"mni": 1`, `"basis": null`, `"min": -1`, `"max": 1.5`, `"grow": 1000000001`)
+  expect child_refusal(`{"name": "a", ` + field + "}").starts_with(`"components.bar.children[0].`)
+}
+
+test "a use has to name some other component" {
+  expect child_refusal(`{"name": "a", "use": "baz"}`) == "bar/a: no component is named baz"
+  expect child_refusal(`{"name": "a", "use": "bar"}`) == "bar/a: bar is used inside itself"
+  expect child_refusal(`{"name": "a", "use": "bar", "row": {"children": []}}`)
+    == "bar/a: it has both a row and a use"
+}
+
+test "a gap that Python can't resolve is refused" {
+  expect child_refusal(`{"name": "a", "row": {"gap": "loop", "children": []}}`)
+    == `bar/a: the spacing "loop" is defined by itself`
+  expect child_refusal(`{"name": "a", "row": {"gap": "99999999999999999999px", "children": []}}`)
+    == `bar/a: "99999999999999999999px" is more than 1000000000 pixels`
+}
+
+test "names have to make paths that can be told apart" {
+  expect child_refusal(`{"name": "a"}, {"name": "a"}`) == "bar: two children are named a"
+  expect refusal(`{"components": {"a": {"children": []}}, "layouts": {"a": {"children": []}}}`)
+    == "a: it's both a component and a layout"
+
+  name = json.quote(each("", " ", "a/b", "a`", "a\nb"))
+  expect child_refusal(`{"name": ` + name + "}").starts_with("bar: the name {name} is blank")
+  expect refusal(`{"layouts": {` + name + `: {"children": []}}}`).starts_with("layouts: the name")
+}
