@@ -1,0 +1,78 @@
+import server/scenarios { CommandResult, run_command, write_file }
+
+const example_kit: Str = embed "../example/kit.json"
+
+const small_kit = `
+  {"spacing": {"sm": "10px"},
+   "components": {"bar": {"gap": "sm", "children": [
+     {"name": "logo", "min": 40, "max": 50}, {"name": "search", "min": 50}]}},
+   "layouts": {"shop": {"children": [
+     {"name": "side", "min": 20, "max": 20}, {"name": "top", "use": "bar"}]}}}
+  `
+
+fn with_tool(scene: fn()) {
+  scenarios.run(
+    main,
+    autostart: false,
+    files: [("small", small_kit), ("example", example_kit)],
+    scene,
+  )
+}
+
+test "measure prints every child of every component and layout" with scenarios {
+  expected = """
+    screen_width,row,row_width,gap,line,spare,overflow,child,x,width
+    110,bar,110,10,1,0,0,logo,0,45
+    110,bar,110,10,1,0,0,search,55,55
+    110,shop,110,0,1,0,0,side,0,20
+    110,shop,110,0,1,0,0,top,20,90
+    110,shop/top,90,10,1,40,0,logo,0,50
+    110,shop/top,90,10,2,0,0,search,0,90
+
+    """
+  with_tool(() => {
+    expect run_command("measure small --from 110 --to 110") == CommandResult { stdout: expected }
+  })
+}
+
+test "measure reports an empty row's spare room, and quotes a comma" with scenarios {
+  with_tool(() => {
+    write_file("empty", `{"components": {"a,b": {"children": []}}}`)
+    expect run_command("measure empty --from 9 --to 9").stdout.lines()[1..]
+      == [`9,"a,b",9,0,1,9,0,,,`]
+  })
+}
+
+test "each printed line accounts for its row's width" with scenarios {
+  with_tool(() => {
+    printed = run_command("measure example --from 100 --to 800").stdout
+    records =
+      printed.lines()[1..].map(record => record.split(',').filter_map(cell => cell.to_int()))
+    expect records.size == 701 * 17
+
+    var next_x = 0
+    for at, record in records {
+      [_, row_width, gap, _, spare, overflow, x, width] = record else panic("a number is missing")
+      expect x == next_x
+
+      is_last_on_line = at + 1 == records.size or records[at + 1][6] == 0
+      if is_last_on_line { expect x + width + spare - overflow == row_width }
+      next_x = if is_last_on_line { 0 } else { x + width + gap }
+    }
+  })
+}
+
+test "a bad command line or kit exits with 2" with scenarios {
+  with_tool(() => {
+    expect run_command("measure absent")
+      == CommandResult { exit_code: 2, stderr: "widths: \"absent\": no such file or folder\n" }
+
+    write_file("bad", `{"layouts": {"a": {"children": [{"name": "b", "use": "c"}]}}}`)
+    expect run_command("measure bad")
+      == CommandResult { exit_code: 2, stderr: "widths: a/b: no component is named c\n" }
+
+    backward = run_command("measure small --from 2 --to 1")
+    expect backward.exit_code == 2 and backward.stderr.contains("--from is above --to")
+    expect run_command("measure small --from=-1").exit_code == 2
+  })
+}

@@ -1,0 +1,43 @@
+// Writes the new measurements as CSV.
+import csv
+import ./layouts { Layout, MeasuredRow, NestedRow }
+import ./sharing { Pixels }
+
+pub const header = "screen_width,row,row_width,gap,line,spare,overflow,child,x,width\n"
+
+// The cells that are the same for every child on a line.
+fn line_cells(
+  screen_width: Pixels,
+  nested: NestedRow,
+  measured: MeasuredRow,
+  index: Size,
+) -> List<Text> {
+  line = measured.lines[index]
+  [
+    "{screen_width}",
+    nested.path,
+    "{measured.width}",
+    "{nested.row.gap}",
+    "{index + 1}",
+    "{line.spare}",
+    "{line.overflow}",
+  ]
+}
+
+// Returns a record for each child at this screen width. An empty row has one with no child.
+pub fn records(layout: Layout, screen_width: Pixels) -> Text {
+  var out = csv.Writer.for_programs(',', line_ending: :lf)
+  for index, measured in layout.measure(screen_width) {
+    nested = layout.rows[index]
+    if measured.places.is_empty() {
+      out.write_row(line_cells(screen_width, nested, measured, 0) + ["", "", ""])
+    }
+
+    for child, place in measured.places {
+      child_cells: List<Text> = [nested.child_names[child], "{place.x}", "{place.width}"]
+      out.write_row(line_cells(screen_width, nested, measured, place.line) + child_cells)
+    }
+  }
+
+  out.take_text()
+}
