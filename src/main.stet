@@ -1,10 +1,14 @@
+// widths compare KIT [--from N] [--to N] [--tolerance N]
 // widths measure KIT [--from N] [--to N]
 import cli
+import glue
 import io
 import system
+import ./change_notes
 import ./kits { Kit }
 import ./measurements
 import ./sharing { Pixels }
+import ./shifts { Sweep }
 
 // Works out the widths in an interface kit's nested rows.
 data Options {
@@ -14,13 +18,26 @@ data Options {
 } where from <= to, "--from is above --to"
 
 type Command =
-  | measure(kit: cli.File)  // print the new measurements for each screen width, as CSV
+  | compare(kit: cli.File, Compare)  // print notes on what shifts, and exit with 1 if anything does
+  | measure(kit: cli.File)           // print the new measurements for each screen width, as CSV
+
+data Compare {
+  tolerance: Pixels = 1,  // ignore changes of up to this many pixels
+}
 
 Options is cli.Cli { command as "COMMAND" }
+Compare is cli.Cli
 
+const exit_shifted: u8 = 1
 const exit_trouble: u8 = 2
 
 fn read_kit(file: cli.File) -> Kit { kits.parse(io.read(file.path())) }
+
+fn compare(kit: Kit, sweep: Sweep) -> u8 {
+  comparisons = kit.layouts.map(layout => shifts.compare(layout, kit.old_kit, sweep))
+  io.with_stdout(add => add(change_notes.write(comparisons, sweep)))
+  if comparisons.all(comparison => comparison.screen_widths.is_empty()) { 0 } else { exit_shifted }
+}
 
 fn measure(kit: Kit, options: Options) -> u8 {
   io.with_stdout(add => {
@@ -37,6 +54,9 @@ fn measure(kit: Kit, options: Options) -> u8 {
 
 fn run(options: Options) -> u8 {
   match options.command {
+    :compare(file, Compare { tolerance }) => {
+      compare(read_kit(file), Sweep { from: options.from, to: options.to, tolerance })
+    }
     :measure(file) => measure(read_kit(file), options)
   }
 }
@@ -47,6 +67,7 @@ fn main() -> u8 {
     message = match e {
       io.Error(error) => "{error}"
       kits.InvalidKit(invalid) => invalid.reason
+      glue.LibraryError(error) => "the old module failed: {error}"
     }
 
     io.report(exit_trouble, "widths: {system.unquoted_line(message)}")

@@ -7,7 +7,7 @@ const small_kit = `
    "components": {"bar": {"gap": "sm", "children": [
      {"name": "logo", "min": 40, "max": 50}, {"name": "search", "min": 50}]}},
    "layouts": {"shop": {"children": [
-     {"name": "side", "min": 20, "max": 20}, {"name": "top", "use": "bar"}]}}}
+     {"name": "side", "min": 20, "grow": 0}, {"name": "top", "use": "bar"}]}}}
   `
 
 fn with_tool(scene: fn()) {
@@ -59,6 +59,60 @@ test "each printed line accounts for its row's width" with scenarios {
       if is_last_on_line { expect x + width + spare - overflow == row_width }
       next_x = if is_last_on_line { 0 } else { x + width + gap }
     }
+  })
+}
+
+test "compare groups its notes by component, wherever that's used" with scenarios {
+  expected = """
+    # Width changes
+
+    Screen widths 100 to 150 px, with a tolerance of 1 px.
+
+    - Component `bar` shifts at 123–150.
+    - Layout `shop` shifts at 100–119, 143–150.
+
+    ## Component `bar`
+
+    ### In `bar`
+
+    - `search` is wider at 123–150 (most at 150: 75 → 90 px).
+    - The row has less spare room at 123–150 (most at 150: 15 → 0 px).
+
+    ### In `shop/top`
+
+    - `logo` is wider at 100–119 (most at 100: 40 → 50 px).
+    - `search` wraps to a later line at 100–119 (most at 100: line 2).
+    - `search` is wider at 100–119, 143–150 (most at 119: 50 → 99 px).
+    - The row has more spare room at 100–119 (most at 119: 0 → 49 px).
+    - The row has less spare room at 143–150 (most at 150: 5 → 0 px).
+    - The row overflows less at 100–118 (most at 100: 20 → 0 px).
+
+    """
+  with_tool(() => {
+    expect run_command("compare small --from 100 --to 150")
+      == CommandResult { exit_code: 1, stdout: expected }
+  })
+}
+
+test "compare exits with 0 when nothing shifts" with scenarios {
+  expected = """
+    # Width changes
+
+    Screen widths 120 to 150 px, with a tolerance of 15 px.
+
+    - Component `bar` doesn't shift.
+    - Layout `shop` doesn't shift.
+
+    """
+  with_tool(() => {
+    expect run_command("compare small --from 120 --to 150 --tolerance 15")
+      == CommandResult { stdout: expected }
+  })
+}
+
+test "a layout's own rows have their own heading" with scenarios {
+  with_tool(() => {
+    expect run_command("compare example").stdout.contains("## Layout `bakery`\n\n### In `bakery`\n")
   })
 }
 

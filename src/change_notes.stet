@@ -1,0 +1,87 @@
+// Writes the change notes, in Markdown.
+import ./shifts { Change, Comparison, Quantity, RowShifts, Shift, Sweep }
+
+fn pixels_changed(change: Change) -> Text {
+  "{change.before.to_fixed(2).without_trailing_zeros()} → {change.after} px"
+}
+
+table what_happens(quantity: Quantity, is_increase: Bool) -> Str {
+  :line(_)  | _     => "wraps to a later line"
+  :width(_) | true  => "is wider"
+  :width(_) | false => "is narrower"
+  :x(_)     | true  => "moves right"
+  :x(_)     | false => "moves left"
+  :spare    | true  => "has more spare room"
+  :spare    | false => "has less spare room"
+  :overflow | true  => "overflows more"
+  :overflow | false => "overflows less"
+}
+
+fn shift_note(row: RowShifts, shift: Shift) -> Text {
+  change = shift.largest
+  subject = match change.quantity {
+    :line(child) | :width(child) | :x(child) => "`{row.nested.child_names[child]}`"
+    :spare | :overflow => "The row"
+  }
+
+  amount = if change.quantity is :line(_) {
+    "line {change.after + 1}"
+  } else {
+    pixels_changed(change)
+  }
+
+  "- {subject} {what_happens(change.quantity, change.is_increase())} at {shift.screen_widths}"
+    + " (most at {shift.largest_at}: {amount})."
+}
+
+// Notes go child by child, and end with those on the row itself.
+fn reading_order(quantity: Quantity) -> (Int, Int) {
+  match quantity {
+    :line(child) => (child, 0)
+    :width(child) => (child, 1)
+    :x(child) => (child, 2)
+    :spare => (Int.max_value(), 0)
+    :overflow => (Int.max_value(), 1)
+  }
+}
+
+fn row_notes(row: RowShifts) -> Text {
+  ordered = row.shifts.sorted_by(shift => reading_order(shift.largest.quantity))
+  notes = ordered.map(shift => shift_note(row, shift)).join("\n")
+  "### In `{row.nested.path}`\n\n{notes}"
+}
+
+fn title(comparison: Comparison) -> Text {
+  kind = if comparison.is_component { "Component" } else { "Layout" }
+  "{kind} `{comparison.name}`"
+}
+
+fn summary(comparison: Comparison) -> Text {
+  if comparison.screen_widths.is_empty() { return "- {title(comparison)} doesn't shift." }
+  "- {title(comparison)} shifts at {comparison.screen_widths}."
+}
+
+// Begins with where each layout shifts. Then each row's notes go under the component that defines
+// it, wherever that's used.
+pub fn write(comparisons: [Comparison], sweep: Sweep) -> Text {
+  var by_owner = Map<Text, List<Text>>()
+  for comparison in comparisons {
+    for row in comparison.rows {
+      by_owner.get_or_insert(row.nested.owner, []).push(row_notes(row))
+    }
+  }
+
+  var blocks: List<Text> = [
+    "# Width changes",
+    "Screen widths {sweep.from} to {sweep.to} px, with a tolerance of {sweep.tolerance} px.",
+  ]
+  if not comparisons.is_empty() { blocks.push(comparisons.map(summary).join("\n")) }
+
+  for comparison in comparisons {
+    notes = by_owner.get(comparison.name) else continue
+    blocks.push("## {title(comparison)}")
+    blocks.extend(notes)
+  }
+
+  blocks.join("\n\n") + "\n"
+}
