@@ -60,6 +60,13 @@ pub fn Row.lay_out(self, width: Pixels) -> List<Line> {
       and if line.overflow > 0 and @wraps { line.children.size == 1 }
   }
 
+  claim every line in result {
+    every i, child in line.children {
+      if line.overflow > 0 and child.shrink > 0 { line.widths[i] == child.min }
+    }
+  }
+
+  claim if not @wraps or needed_width(@children, @gap) <= width { result.size == 1 }
   claim result.map(line => line.children).flat_map(group => group) == @children
   claim terminates
 

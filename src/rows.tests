@@ -8,6 +8,12 @@ test "a row wraps only once it can't shrink any further" {
   expect widths(row, 99) == [[99], [99]]
 }
 
+test "each line holds as many children as fit" {
+  row = Row { children: List.filled(5, Sizing { min: 40, basis: 40 }), gap: 10 }
+  expect widths(row, 140) == [[40, 40, 40], [40, 40]]
+  expect widths(row, 139) == [[65, 64], [65, 64], [64]]
+}
+
 test "a row that may not wrap overflows" {
   row = Row { children: [Sizing.fixed(60), Sizing.fixed(60)], wraps: false }
   expect row.lay_out(100).map(line => line.overflow) == [20]
