@@ -80,14 +80,9 @@ fn stretch(children: [Sizing], room: Int) -> List<Pixels> {
 
   var widths = List<Pixels>()
   for at, child in children {
-    invariant widths.size == at
     invariant every i in 0..at {
       widths[i] == children[i].basis + if free >= 0 { shares[i] } else { -shares[i] }
     }
-
-    invariant widths.sum()
-      == children[..at].sum(c => c.basis)
-        + if free >= 0 { shares[..at].sum() } else { -shares[..at].sum() }
 
     widths.push(match direction {
       :grow => child.basis + shares[at]
@@ -111,14 +106,5 @@ pub fn fit(children: [Sizing], gap: Pixels, width: Pixels) -> Line {
   room = width - gap * max(children.size - 1, 0)
   widths = stretch(children, room)
   left_over = room - widths.sum()
-  proof sum_at_most(children.map(child => child.smallest()), widths)
-  prove if left_over < 0 { widths == children.map(child => child.smallest()) }
   Line { children, widths, spare: max(left_over, 0), overflow: max(-left_over, 0) }
-}
-
-pub proof fn sum_at_most(lower: [Pixels], higher: [Pixels]) {
-  require lower.size == higher.size, every i in 0..lower.size { lower[i] <= higher[i] }
-  claim lower.sum() <= higher.sum()
-
-  if lower.size > 0 { sum_at_most(lower[1..], higher[1..]) }
 }

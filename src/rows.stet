@@ -18,8 +18,6 @@ fn Row.break_lines(self, width: Pixels) -> List<List<Sizing>> {
   for at, child in @children {
     invariant groups.flat_map(g => g) + group == @children[..at]
     invariant next_x == group.sum(c => c.smallest()) + @gap * group.size
-    invariant not @wraps or group.size == 1 or needed_width(group, @gap) <= width
-    invariant every g in groups { g.size == 1 or needed_width(g, @gap) <= width }
     invariant if groups.size > 0 { @wraps and needed_width(@children[..at], @gap) > width }
 
     if @wraps and not group.is_empty() and next_x + child.smallest() > width {

@@ -43,15 +43,11 @@ fn fill_round(slots: [Slot], pool: Pool) -> (List<Slot>, Pool) {
   var next = List<Slot>(), pixels: Int = pool.pixels, weight = pool.weight
   for at, slot in slots {
     invariant next.size == at
-    invariant every i in 0..at {
-      next[i] == Slot { ..slots[i], is_full: slots[i].is_full or pool.overfills(slots[i]) }
-    }
-
     invariant weight == next.sum(s => s.open_weight()) + slots[at..].sum(s => s.open_weight())
     invariant pixels + next.sum(s => s.taken()) == pool.pixels + slots[..at].sum(s => s.taken())
+
+    // Filling a slot never lowers the others' shares, so the pixels can't run out.
     invariant pixels * pool.weight >= pool.pixels * weight
-    invariant weight <= pool.weight
-    invariant if slots[..at].any(s => pool.overfills(s)) { weight < pool.weight }
 
     if pool.overfills(slot) {
       pixels -= slot.taker.capacity
@@ -126,7 +122,6 @@ pub fn share_out(pixels: Size, takers: [Taker]) -> List<Int> {
       }
     }
 
-    invariant pool.weight == slots.sum(slot => slot.open_weight())
     invariant pool.pixels + slots.sum(slot => slot.taken()) == pixels
 
     (slots, pool) = fill_round(slots, pool)

@@ -1,10 +1,10 @@
 // Twins are identically configured siblings. When wrapping puts them on different lines, this
 // holds them all to the width of the narrowest, and gives the room that it frees to their
 // neighbors.
-import ./lines { Line, Sizing, accounts_for, fit, is_within_limits, needed_width, sum_at_most }
+import ./lines { Line, Sizing, accounts_for, fit, is_within_limits, needed_width }
 import ./sharing { Pixels }
 
-pub spec fn is_split(groups: [List<Sizing>], child: Sizing) -> Bool {
+spec fn is_split(groups: [List<Sizing>], child: Sizing) -> Bool {
   groups.count(group => group.has(child)) > 1
 }
 
@@ -96,6 +96,13 @@ spec fn is_settled(line: Line, held: Map<Sizing, Pixels>, gap: Int, width: Int) 
 fn held_sizing(child: Sizing, width: Pixels, held: Map<Sizing, Pixels>) -> Sizing {
   narrowest = held.get(child) else return child
   Sizing.fixed(if width <= narrowest + 1 { width } else { narrowest })
+}
+
+proof fn sum_at_most(lower: [Pixels], higher: [Pixels]) {
+  require lower.size == higher.size, every i in 0..lower.size { lower[i] <= higher[i] }
+  claim lower.sum() <= higher.sum()
+
+  if lower.size > 0 { sum_at_most(lower[1..], higher[1..]) }
 }
 
 fn refit(line: Line, held: Map<Sizing, Pixels>, gap: Pixels, width: Pixels) -> Line {
