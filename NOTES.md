@@ -19,3 +19,21 @@
 5. Wrapping never loses, repeats or reorders a child.
 6. A named spacing value means what it meant in the old module.
 7. The change notes list every screen width in the range at which a layout shifts, and no other.
+
+## Other rules
+- Siblings are identically configured if their `min`, `basis`, `max`, `grow` and `shrink` are the
+  same, whatever is inside them. Across lines, they take the width that the tightest line gives them.
+- Missing room is shared by `shrink` alone. Unlike in CSS, it isn't scaled by `basis`.
+- Children start at the left, so spare room and overflow are at the right. Odd pixels are spread
+  along the line.
+- A shift is a change in a child's width, its position in its own row, or the row's spare room or
+  overflow. So a component that moves as a whole is noted once, under the row that holds it.
+- Wrapping is a shift whatever the tolerance. The notes give a wrapped row's largest spare room and
+  largest overflow on any line.
+- Lengths and weights go from 0 to 1,000,000,000, so that totals can't overflow.
+- A kit is refused if it has an unknown or null field, a `basis` outside its limits, a gap that
+  doesn't resolve, or a component that's used inside itself. A spacing name that no row uses isn't
+  looked up.
+- A name can't be blank, or have a slash, a backtick or a control character. Siblings can't share
+  one, and nor can a component and a layout.
+- Rows that are nested many hundreds deep are refused, by the JSON reader or by Python.
