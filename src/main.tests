@@ -110,6 +110,17 @@ test "compare exits with 0 when nothing shifts" with scenarios {
   })
 }
 
+test "both commands go from 320 to 1920 unless they're told otherwise" with scenarios {
+  with_tool(() => {
+    write_file("one", `{"layouts": {"page": {"children": [{"name": "a"}]}}}`)
+    var expected: Text = measurements.header
+    for width in 320..=1920 { expected.add("{width},page,{width},0,1,0,0,a,0,{width}\n") }
+    expect run_command("measure one") == CommandResult { stdout: expected }
+    expect run_command("compare one").stdout.lines()[2]
+      == "Screen widths 320 to 1920 px, with a tolerance of 1 px."
+  })
+}
+
 test "a layout's own rows have their own heading" with scenarios {
   with_tool(() => {
     expect run_command("compare example").stdout.contains("## Layout `bakery`\n\n### In `bakery`\n")
