@@ -57,6 +57,12 @@ test "a gap that Python can't resolve is refused" {
     == `bar/a: "99999999999999999999px" is more than 1000000000 pixels`
 }
 
+test "a gap with more digits than Python will read is refused" {
+  gap = each("9", "0.") + "0".repeat(5000) + "px"
+  expect child_refusal(`{"name": "a", "row": {"gap": "` + gap + `", "children": []}}`)
+    == "bar/a: a length has too many digits"
+}
+
 test "names have to make paths that can be told apart" {
   expect child_refusal(`{"name": "a"}, {"name": "a"}`) == "bar: two children are named a"
   expect refusal(`{"components": {"a": {"children": []}}, "layouts": {"a": {"children": []}}}`)

@@ -18,6 +18,8 @@ class OldKit:
             pixels = kit_widths.resolve_spacing(self.kit, value)
         except kit_widths.SpacingError as error:
             raise BadSpacing(str(error)) from error
+        except ValueError as error:  # Python limits the digits that it reads as one number.
+            raise BadSpacing("a length has too many digits") from error
         if pixels > limit:
             raise BadSpacing(f'"{value}" is more than {limit} pixels')
         return pixels
