@@ -52,6 +52,12 @@ fn check_name(name: Str, within_path: Str) {
 }
 
 fn ChildJson.sizing(self, path: Str) -> Sizing {
+  claim succeeds == (@min <= (@basis else @min) <= @max)
+  claim if succeeds {
+    (result.min, result.basis, result.max) == (@min, @basis else @min, @max)
+      and (result.grow, result.shrink) == (@grow, @shrink)
+  }
+
   basis = @basis else @min
   if @min > @max { fail invalid(path, "min is above max") }
   if not @min <= basis <= @max { fail invalid(path, "basis isn't between min and max") }

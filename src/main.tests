@@ -1,4 +1,5 @@
 import server/scenarios { CommandResult, run_command, write_file }
+import ./drawn_kits { DrawnKit, ExpectedRow, printed_names }
 
 const example_kit: Str = embed "../example/kit.json"
 
@@ -59,6 +60,55 @@ test "each printed line accounts for its row's width" with scenarios {
       if is_last_on_line { expect x + width + spare - overflow == row_width }
       next_x = if is_last_on_line { 0 } else { x + width + gap }
     }
+  })
+}
+
+test "printed widths follow a kit's weights" with scenarios {
+  kit = `
+    {"layouts": {"page": {"children": [
+      {"name": "a", "basis": 100, "grow": 2, "shrink": 7},
+      {"name": "b", "basis": 100, "grow": 5, "shrink": 2},
+      {"name": "c", "basis": 100}]}}}
+    `
+  with_tool(() => {
+    write_file("kit", kit)
+    for (screen_width, widths) in [(380, [120, 150, 110]), (200, [30, 80, 90])] {
+      printed = run_command("measure kit --from {screen_width} --to {screen_width}").stdout
+      expect printed.lines()[1..].filter_map(record => record.cut_last(',').1?.to_int()) == widths
+    }
+  })
+}
+
+fn expected_records(row: ExpectedRow, screen_width: Pixels) -> Text {
+  start = "{screen_width},{row.path},{row.width},{row.gap}"
+  if row.children.is_empty() { return "{start},1,{row.width},0,,,\n" }
+
+  var records = ""
+  for child in row.children {
+    line = row.lines[child.line - 1]
+    records.add("{start},{child.line},{line.spare},{line.overflow},")
+    records.add("{child.name},{child.x},{child.width}\n")
+  }
+
+  records
+}
+
+type SmallScreen = Int where 0 <= it <= 100
+
+test "measure prints what a generated kit means" (kit: DrawnKit, from: SmallScreen) with scenarios {
+  var expected = "screen_width,row,row_width,gap,line,spare,overflow,child,x,width\n"
+  for name in printed_names {
+    for screen_width in from..=from + 20 {
+      for row in kit.expected_rows(name, screen_width) {
+        expected.add(expected_records(row, screen_width))
+      }
+    }
+  }
+
+  with_tool(() => {
+    write_file("kit", kit.json())
+    expect run_command("measure kit --from {from} --to {from + 20}")
+      == CommandResult { stdout: expected }
   })
 }
 
