@@ -1,5 +1,6 @@
 import server/scenarios { CommandResult, run_command, write_file }
 import ./drawn_kits { DrawnKit, ExpectedRow, printed_names }
+import ./model_notes { expected_notes }
 
 const example_kit: Str = embed "../example/kit.json"
 
@@ -141,6 +142,71 @@ test "compare groups its notes by component, wherever that's used" with scenario
   with_tool(() => {
     expect run_command("compare small --from 100 --to 150")
       == CommandResult { exit_code: 1, stdout: expected }
+  })
+}
+
+// The notes for one row, which has these children, at one screen width.
+fn notes_at(children: Str, screen_width: Pixels) -> List<Text> {
+  write_file("kit", `{"layouts": {"page": {"children": [` + children + "]}}}")
+  printed = run_command("compare kit --from {screen_width} --to {screen_width}").stdout
+  printed.lines().filter(line => line.contains("(most at")).map(line => "{line}")
+}
+
+test "a child moves right if the one before it is wider, and left if it's narrower" with scenarios {
+  with_tool(() => {
+    expect notes_at(`{"name": "a"}, {"name": "b", "max": 20}`, 100) == [
+      "- `a` is wider at 100 (most at 100: 50 → 80 px).",
+      "- `b` moves right at 100 (most at 100: 50 → 80 px).",
+      "- The row has less spare room at 100 (most at 100: 30 → 0 px).",
+    ]
+
+    expect notes_at(`{"name": "a", "basis": 100}, {"name": "b", "min": 90, "basis": 100}`, 101) == [
+      "- `a` is narrower at 101 (most at 101: 50.5 → 11 px).",
+      "- `b` moves left at 101 (most at 101: 50.5 → 11 px).",
+      "- The row overflows less at 101 (most at 101: 39.5 → 0 px).",
+    ]
+  })
+}
+
+test "a wrapped row's notes give its largest overflow and spare room, on any line" with scenarios {
+  children = `
+    {"name": "a", "min": 110}, {"name": "b", "min": 130}, {"name": "c", "min": 60, "max": 60},
+    {"name": "d", "min": 120}, {"name": "e", "min": 90, "max": 90}
+    `
+  with_tool(() => {
+    expect notes_at(children, 100).last_items(2) == [
+      "- The row has more spare room at 100 (most at 100: 0 → 40 px).",
+      "- The row overflows less at 100 (most at 100: 410 → 30 px).",
+    ]
+  })
+}
+
+// The old module gives the inner row 100.5 px, and rounding gives it 100.
+test "rounding can make an inner row overflow more" with scenarios {
+  inner = `{"children": [{"name": "c", "min": 120}]}`
+  with_tool(() => {
+    write_file(
+      "kit",
+      `{"layouts": {"page": {"children": [{"name": "a"}, {"name": "b", "row": ` + inner + "}]}}}",
+    )
+    expect run_command("compare kit --from 201 --to 201 --tolerance 0").stdout.lines().last()
+      == "- The row overflows more at 201 (most at 201: 19.5 → 20 px)."
+  })
+}
+
+type SmallTolerance = Int where 0 <= it <= 3
+
+test "compare prints a model's notes for a generated kit" (
+  kit: DrawnKit,
+  from: SmallScreen,
+  tolerance: SmallTolerance,
+) with scenarios {
+  expected = expected_notes(kit, from, from + 20, tolerance)
+  exit_code: u8 = if expected.contains("shifts at") { 1 } else { 0 }
+  with_tool(() => {
+    write_file("kit", kit.json())
+    expect run_command("compare kit --from {from} --to {from + 20} --tolerance {tolerance}")
+      == CommandResult { exit_code, stdout: expected }
   })
 }
 
