@@ -5,6 +5,11 @@ import ./twins
 
 pub data Row { children: List<Sizing>, gap: Pixels = 0, wraps: Bool = true }
 
+// Whether the line `group` can't also hold the first child of the next line.
+spec fn is_filled(group: [Sizing], next: [Sizing], gap: Int, width: Int) -> Bool {
+  group.size > 0 and next.size > 0 and needed_width(group, gap) + gap + next[0].smallest() > width
+}
+
 // Puts as many children on each line as can shrink to fit there, and at least one.
 fn Row.break_lines(self, width: Pixels) -> List<List<Sizing>> {
   claim result.size > 0 and result.flat_map(group => group) == @children
@@ -13,12 +18,15 @@ fn Row.break_lines(self, width: Pixels) -> List<List<Sizing>> {
   }
 
   claim if not @wraps or needed_width(@children, @gap) <= width { result.size == 1 }
+  claim every i in 1..result.size { is_filled(result[i - 1], result[i], @gap, width) }
 
   var groups = List<List<Sizing>>(), group = List<Sizing>(), next_x = 0
   for at, child in @children {
     invariant groups.flat_map(g => g) + group == @children[..at]
     invariant next_x == group.sum(c => c.smallest()) + @gap * group.size
     invariant if groups.size > 0 { @wraps and needed_width(@children[..at], @gap) > width }
+    invariant every i in 1..groups.size { is_filled(groups[i - 1], groups[i], @gap, width) }
+    invariant if groups.last() is some(above) { is_filled(above, group, @gap, width) }
 
     if @wraps and not group.is_empty() and next_x + child.smallest() > width {
       groups.push(replace(edit group, []))
@@ -65,6 +73,10 @@ pub fn Row.lay_out(self, width: Pixels) -> List<Line> {
   }
 
   claim if not @wraps or needed_width(@children, @gap) <= width { result.size == 1 }
+  claim every i in 1..result.size {
+    is_filled(result[i - 1].children, result[i].children, @gap, width)
+  }
+
   claim result.map(line => line.children).flat_map(group => group) == @children
   claim terminates
 
