@@ -28,8 +28,10 @@ table Gap | field: Str          | pixels: Pixels {
   named   | `"gap": "gutter", ` | 4
 }
 
-type DrawnChildren = List<DrawnChild> where it.size <= 4
-data DrawnRow { gap: Gap, wrap: Bool?, children: DrawnChildren }
+// A generated list would seldom be long enough to need a third line.
+data DrawnRow { gap: Gap, wrap: Bool?, slots: [DrawnChild?; 6] }
+
+fn DrawnRow.children(self) -> List<DrawnChild> { @slots.filter_map(slot => slot) }
 
 // The layout `page` and two components, from the outside in.
 pub data DrawnKit { levels: [DrawnRow; 3] }
@@ -47,7 +49,7 @@ fn DrawnChild.sizing(self) -> Sizing {
 }
 
 fn DrawnKit.child_json(self, level: Int, index: Int) -> Text {
-  child = @levels[level].children[index]
+  child = @levels[level].children()[index]
   var fields: List<Text> = ["\"name\": \"c{index}\""]
   if child.min is some(min) { fields.push("\"min\": {min}") }
   if child.basis_above_min is not none { fields.push("\"basis\": {child.sizing().basis}") }
@@ -68,7 +70,7 @@ fn DrawnKit.child_json(self, level: Int, index: Int) -> Text {
 fn DrawnKit.row_json(self, level: Int) -> Text {
   row = @levels[level]
   wrap = row.wrap.map(wraps => "\"wrap\": {wraps}, ") else ""
-  children = List.filled_by(row.children.size, index => @child_json(level, index))
+  children = List.filled_by(row.children().size, index => @child_json(level, index))
   "\{{row.gap.field}{wrap}\"children\": [{children.join(", ")}]}"
 }
 
@@ -93,7 +95,7 @@ pub data ExpectedRow {
 fn DrawnKit.rows_from(self, level: Int, path: Str, owner: Str, width: Pixels) -> List<ExpectedRow> {
   drawn = @levels[level]
   gap = drawn.gap.pixels
-  sizings = drawn.children.map(child => child.sizing())
+  sizings = drawn.children().map(child => child.sizing())
   fitted = Row { children: sizings, gap, wraps: drawn.wrap else true }.lay_out(width)
 
   var children = List<ExpectedChild>()
@@ -113,7 +115,7 @@ fn DrawnKit.rows_from(self, level: Int, path: Str, owner: Str, width: Pixels) ->
   var found: List<ExpectedRow> = [ExpectedRow { path, owner, width, gap, lines, children }]
   next = level_names.get(level + 1) else return found
   for index, child in children {
-    inner_owner: Str = match drawn.children[index].inside {
+    inner_owner: Str = match drawn.children()[index].inside {
       :nothing => continue
       :written => owner
       :used => next
