@@ -1,5 +1,5 @@
 // Measures nested rows at one screen width.
-import ./lines { Line }
+import ./lines { Line, Sizing }
 import ./rows { Row }
 import ./sharing { Pixels }
 
@@ -23,11 +23,46 @@ pub data Place { line: Size, x: Int, width: Pixels }
 
 pub data MeasuredRow { width: Pixels, lines: List<Line>, places: List<Place> }
 
+// The places with each line's number have that line's widths, and follow one another a gap apart.
+spec fn is_placed(places: [Place], fitted: [Line], gap: Int) -> Bool {
+  places.map(place => place.width) == fitted.flat_map(line => line.widths)
+    and every index, line in fitted {
+      places.filter(place => place.line == index).map(place => place.width) == line.widths
+    }
+    and every i, place in places { place.line < fitted.size and follows(places, i, gap) }
+}
+
+spec fn follows(places: [Place], at: Int, gap: Int) -> Bool {
+  place = places.get(at) else return false
+  left = places.get(at - 1) else return place.x == 0
+  left.line <= place.line
+    and place.x == if left.line == place.line { left.x + left.width + gap } else { 0 }
+}
+
 fn place_children(fitted: [Line], gap: Pixels) -> List<Place> {
+  claim is_placed(result, fitted, gap)
+
   var places = List<Place>()
   for index, line in fitted {
+    invariant is_placed(places, fitted[..index], gap)
+
     var x = 0
-    for width in line.widths {
+    for at, width in line.widths {
+      invariant places.map(p => p.width)
+        == fitted[..index].flat_map(l => l.widths) + line.widths[..at]
+      invariant every k in 0..index {
+        places.filter(p => p.line == k).map(p => p.width) == fitted[k].widths
+      }
+
+      invariant places.filter(p => p.line == index).map(p => p.width) == line.widths[..at]
+      invariant every i, place in places { place.line <= index and follows(places, i, gap) }
+      invariant x
+        == if places.last() is some(left) and left.line == index {
+          left.x + left.width + gap
+        } else {
+          0
+        }
+
       places.push(Place { line: index, x, width })
       x += width + gap
     }
@@ -36,10 +71,59 @@ fn place_children(fitted: [Line], gap: Pixels) -> List<Place> {
   places
 }
 
+// Rules 2 and 3 of NOTES.md, for the places that the commands read and the children that a kit has.
+spec fn keeps_limits_and_twins(places: [Place], children: [Sizing]) -> Bool {
+  places.size == children.size and every i, child in children {
+    child.min <= places[i].width <= child.max and every j, other in children {
+      if child == other { places[i].width <= places[j].width + 1 }
+    }
+  }
+}
+
+spec fn is_on_a_line(fitted: [Line], child: Sizing, width: Int) -> Bool {
+  any line in fitted {
+    any i, other in line.children {
+      other == child and i < line.widths.size and line.widths[i] == width
+    }
+  }
+}
+
+// Joining a row's lines end to end keeps each child beside its own width.
+proof fn joined_lines_match(fitted: [Line]) {
+  require every line in fitted { line.widths.size == line.children.size }
+
+  spec children = fitted.map(line => line.children).flat_map(group => group)
+  spec widths = fitted.flat_map(line => line.widths)
+  claim children.size == widths.size
+    and every i, child in children { is_on_a_line(fitted, child, widths[i]) }
+
+  if fitted.size > 0 { joined_lines_match(fitted[..fitted.size - 1]) }
+}
+
+fn measure_row(row: Row, width: Pixels) -> MeasuredRow {
+  claim result.width == width and result.lines == row.lay_out(width)
+  claim is_placed(result.places, result.lines, row.gap)
+  claim keeps_limits_and_twins(result.places, row.children)
+
+  fitted = row.lay_out(width)
+  proof joined_lines_match(fitted)
+  MeasuredRow { width, places: place_children(fitted, row.gap), lines: fitted }
+}
+
 // Returns the measurements of each of `rows`.
 pub fn Layout.measure(self, screen_width: Pixels) -> List<MeasuredRow> {
   claim result.size == @rows.size
   claim every i, measured in result { measured.lines == @rows[i].row.lay_out(measured.width) }
+  claim every i, measured in result { is_placed(measured.places, measured.lines, @rows[i].row.gap) }
+  claim every i, measured in result {
+    keeps_limits_and_twins(measured.places, @rows[i].row.children)
+  }
+
+  claim every i, measured in result {
+    has_parents_width(measured, @rows[i], result[..i], screen_width)
+  }
+
+  claim terminates
 
   var measured = List<MeasuredRow>()
   for nested in @rows {
@@ -48,13 +132,20 @@ pub fn Layout.measure(self, screen_width: Pixels) -> List<MeasuredRow> {
       none => screen_width
     }
 
-    fitted = nested.row.lay_out(width)
-    measured.push(MeasuredRow {
-      width,
-      places: place_children(fitted, nested.row.gap),
-      lines: fitted,
-    })
+    measured.push(measure_row(nested.row, width))
   }
 
   measured
+}
+
+// An inner row has the width of the child that holds it, and an outer row has the screen's.
+spec fn has_parents_width(
+  measured: MeasuredRow,
+  nested: NestedRow,
+  earlier: [MeasuredRow],
+  screen_width: Int,
+) -> Bool {
+  parent = nested.parent else return measured.width == screen_width
+  outer = earlier.get(parent.row) else return false
+  outer.places.get(parent.child) is some(place) and measured.width == place.width
 }

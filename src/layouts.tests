@@ -1,5 +1,3 @@
-import ./lines { Sizing }
-
 fn nested_in(parent: Parent?, row: Row) -> NestedRow {
   NestedRow { path: "", owner: "", parent, child_names: [], row }
 }
