@@ -1,5 +1,5 @@
 // Fits children side by side on one line.
-import ./sharing { Pixels, Taker, Weight }
+import ./sharing { Pixels, Rate, Taker, Weight }
 
 // How a child is configured. It starts at `basis`, and grows or shrinks from there by its weights.
 pub data Sizing {
@@ -20,7 +20,14 @@ pub fn Sizing.largest(self) -> Pixels {
   if @grow == 0 { @basis } else { @max }
 }
 
-pub data Line { children: List<Sizing>, widths: List<Pixels>, spare: Int, overflow: Int }
+// `rate` is how far the children were stretched from their bases, and is negative if they shrank.
+pub data Line {
+  children: List<Sizing>,
+  widths: List<Pixels>,
+  spare: Int,
+  overflow: Int,
+  rate: Rate,
+}
 
 pub spec fn accounts_for(line: Line, gap: Int, width: Int) -> Bool {
   line.widths.sum() + gap * max(line.widths.size - 1, 0) + line.spare - line.overflow == width
@@ -42,6 +49,15 @@ pub spec fn twins_match(a: Line, b: Line) -> Bool {
     }
 }
 
+// Whether `width` is the child's basis plus its weight times the rate, rounded up or down, or else
+// the limit that this would pass.
+pub spec fn follows_rate(child: Sizing, width: Int, rate: Rate) -> Bool {
+  due = rate.pixels * if rate.pixels >= 0 { child.grow } else { child.shrink }
+  gained = width - child.basis
+  (width == child.smallest() or (gained - 1) * rate.weight < due)
+    and (width == child.largest() or due < (gained + 1) * rate.weight)
+}
+
 // The width of the narrowest line that holds these children.
 pub spec fn needed_width(children: [Sizing], gap: Int) -> Int {
   children.sum(child => child.smallest()) + gap * max(children.size - 1, 0)
@@ -57,26 +73,27 @@ fn Sizing.taker(self, direction: Direction) -> Taker {
 }
 
 // Returns widths that add up to `room`, or come as close to it as the children's limits allow.
-fn stretch(children: [Sizing], room: Int) -> List<Pixels> {
-  claim result.size == children.size
-  claim every i, child in children { child.smallest() <= result[i] <= child.largest() }
-  claim if result.sum() < room {
-    every i, child in children { result[i] == child.largest() }
+fn stretch(children: [Sizing], room: Int) -> (List<Pixels>, Rate) {
+  claim result.0.size == children.size
+  claim every i, child in children { child.smallest() <= result.0[i] <= child.largest() }
+  claim every i, child in children { follows_rate(child, result.0[i], result.1) }
+  claim if result.0.sum() < room {
+    every i, child in children { result.0[i] == child.largest() }
   }
 
-  claim if result.sum() > room {
-    every i, child in children { result[i] == child.smallest() }
+  claim if result.0.sum() > room {
+    every i, child in children { result.0[i] == child.smallest() }
   }
 
   claim every i, a in children {
     every j, b in children {
-      if a == b { result[i] <= result[j] + 1 }
+      if a == b { result.0[i] <= result.0[j] + 1 }
     }
   }
 
   free = room - children.sum(child => child.basis)
   direction: Direction = if free >= 0 { :grow } else { :shrink }
-  shares = sharing.share_out(free.abs(), children.map(child => child.taker(direction)))
+  (shares, rate) = sharing.share_out(free.abs(), children.map(child => child.taker(direction)))
 
   var widths = List<Pixels>()
   for at, child in children {
@@ -90,13 +107,14 @@ fn stretch(children: [Sizing], room: Int) -> List<Pixels> {
     })
   }
 
-  widths
+  (widths, if free >= 0 { rate } else { Rate { ..rate, pixels: -rate.pixels } })
 }
 
 pub fn fit(children: [Sizing], gap: Pixels, width: Pixels) -> Line {
   claim result.children == children
   claim accounts_for(result, gap, width) and is_within_limits(result)
   claim twins_match(result, result)
+  claim every i, child in children { follows_rate(child, result.widths[i], result.rate) }
   claim if result.spare > 0 {
     every i, child in children { result.widths[i] == child.largest() }
   }
@@ -104,7 +122,7 @@ pub fn fit(children: [Sizing], gap: Pixels, width: Pixels) -> Line {
   claim result.overflow == max(needed_width(children, gap) - width, 0)
 
   room = width - gap * max(children.size - 1, 0)
-  widths = stretch(children, room)
+  (widths, rate) = stretch(children, room)
   left_over = room - widths.sum()
-  Line { children, widths, spare: max(left_over, 0), overflow: max(-left_over, 0) }
+  Line { children, widths, spare: max(left_over, 0), overflow: max(-left_over, 0), rate }
 }

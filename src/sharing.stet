@@ -8,6 +8,9 @@ pub type Weight = Int where 0 <= it <= max_number
 
 pub data Taker { weight: Weight, capacity: Pixels }
 
+// An exact number of pixels for each unit of weight, as a fraction.
+pub data Rate { pixels: Int, weight: Int } where weight > 0
+
 // A taker that's full gets its capacity, and has no part in later rounds.
 data Slot { taker: Taker, is_full: Bool }
 
@@ -91,23 +94,33 @@ fn round_shares(slots: [Slot], pool: Pool) -> List<Int> {
   shares
 }
 
-// Returns each taker's share of `pixels`.
-pub fn share_out(pixels: Size, takers: [Taker]) -> List<Int> {
+// Whether `share` is the taker's weight times the rate, rounded up or down, or all that it can
+// take.
+pub spec fn is_share_at(rate: Rate, taker: Taker, share: Int) -> Bool {
+  (share - 1) * rate.weight < taker.weight * rate.pixels
+    and (share == taker.capacity or taker.weight * rate.pixels < (share + 1) * rate.weight)
+}
+
+// Returns each taker's share of `pixels`, and the rate that they were rounded from.
+pub fn share_out(pixels: Size, takers: [Taker]) -> (List<Int>, Rate) {
+  spec shares = result.0
+  spec rate = result.1
   claim terminates
-  claim result.size == takers.size and result.sum() <= pixels
-  claim every i, taker in takers { 0 <= result[i] <= taker.capacity }
+  claim shares.size == takers.size and shares.sum() <= pixels
+  claim every i, taker in takers { 0 <= shares[i] <= taker.capacity }
+  claim rate.pixels >= 0 and every i, taker in takers { is_share_at(rate, taker, shares[i]) }
   claim every i, taker in takers {
-    if taker.weight == 0 { result[i] == 0 }
+    if taker.weight == 0 { shares[i] == 0 }
   }
 
   // Pixels are only left over if nobody can take them.
-  claim if result.sum() < pixels {
-    every i, taker in takers { taker.weight == 0 or result[i] == taker.capacity }
+  claim if shares.sum() < pixels {
+    every i, taker in takers { taker.weight == 0 or shares[i] == taker.capacity }
   }
 
   claim every i, a in takers {
     every j, b in takers {
-      if a == b { result[i] <= result[j] + 1 }
+      if a == b { shares[i] <= shares[j] + 1 }
     }
   }
 
@@ -123,9 +136,22 @@ pub fn share_out(pixels: Size, takers: [Taker]) -> List<Int> {
     }
 
     invariant pool.pixels + slots.sum(slot => slot.taken()) == pixels
+    invariant every slot in slots {
+      if slot.is_full {
+        slot.taker.weight > 0
+          and slot.taker.capacity * pool.weight <= slot.taker.weight * pool.pixels
+      }
+    }
 
     (slots, pool) = fill_round(slots, pool)
   }
 
-  round_shares(slots, pool)
+  // With no weight left, every taker has all that it can take, as it would at the highest rate.
+  final_rate = if pool.weight == 0 {
+    Rate { pixels: max_number, weight: 1 }
+  } else {
+    Rate { pixels: pool.pixels, weight: pool.weight }
+  }
+
+  (round_shares(slots, pool), final_rate)
 }

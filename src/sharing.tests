@@ -1,5 +1,5 @@
 fn shares(pixels: Pixels, takers: [(Weight, Pixels)]) -> List<Int> {
-  share_out(pixels, takers.map(((weight, capacity)) => Taker { weight, capacity }))
+  share_out(pixels, takers.map(((weight, capacity)) => Taker { weight, capacity })).0
 }
 
 test "pixels are shared by weight, and odd ones are spread out" {
@@ -19,7 +19,7 @@ test "pixels are left over when nobody can take them" {
 
 test "the largest numbers don't overflow" {
   takers = List.filled(20, Taker { weight: max_number, capacity: max_number })
-  expect share_out(max_number, takers) == List.filled(20, max_number / 20)
+  expect share_out(max_number, takers).0 == List.filled(20, max_number / 20)
 }
 
 type SmallWeight = Int where 0 <= it <= 5
@@ -34,7 +34,7 @@ test "each share is within a pixel of a model's" (pixels: u8, takers: List<(Smal
     if used < F64(pixels) { low = rate } else { high = rate }
   }
 
-  actual = share_out(pixels, takers.map(((weight, capacity)) => Taker { weight, capacity }))
+  actual = share_out(pixels, takers.map(((weight, capacity)) => Taker { weight, capacity })).0
   for i, (weight, capacity) in takers {
     expect (F64(actual[i]) - min(F64(weight) * low, F64(capacity))).abs() < 0.9999
   }
