@@ -34,17 +34,15 @@ table Kind | sizing: Sizing {
   banner   | Sizing { min: 2000, basis: 2500, grow: 2 }
   button   | Sizing { min: 400, basis: 900, max: 1200, shrink: 2 }
   label    | Sizing { basis: 700, shrink: 0 }
+  hero     | Sizing { min: 1500, basis: 1800, grow: 5000, shrink: 5000 }
   icon     | Sizing.fixed(300)
 }
-
-// Holding a twin to a rounded width can free up to this much for each child, with weights up to 2.
-const rounding_per_child = 3
 
 test "twins are only held back by a line that's full" (kinds: List<Kind>, gap: u8, extra: u8) {
   row = Row { children: kinds.map(kind => kind.sizing), gap }
   for width in 2000..9000 by 701 {
     fitted = row.lay_out(width + extra)
-    full = fitted.filter(line => line.spare <= rounding_per_child * line.children.size)
+    full = fitted.filter(line => line.spare == 0)
     for line in fitted {
       for i, child in line.children {
         expect line.widths[i] == child.max or full.any(other => other.children.has(child))

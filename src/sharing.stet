@@ -11,6 +11,10 @@ pub data Taker { weight: Weight, capacity: Pixels }
 // An exact number of pixels for each unit of weight, as a fraction.
 pub data Rate { pixels: Int, weight: Int } where weight > 0
 
+pub fn Rate.is_below(self, other: Rate) -> Bool {
+  i128(@pixels) * other.weight < i128(other.pixels) * @weight
+}
+
 // A taker that's full gets its capacity, and has no part in later rounds.
 data Slot { taker: Taker, is_full: Bool }
 

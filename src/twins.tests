@@ -19,3 +19,18 @@ test "it takes that room even if it has a twin of its own" {
   expect widths_and_spare([[banner], [banner, card], [card, card, card]], 330)
     == [([220], 110), ([220, 110], 0), ([110, 110, 110], 0)]
 }
+
+// Rounding gives `light` nothing on its first line, though that line isn't the tightest.
+test "a twin takes the room that a much heavier neighbor gives up" {
+  light = Sizing { min: 100, basis: 100 }
+  heavy = Sizing { min: 300, basis: 300, grow: 1000 }
+  expect widths_and_spare([[light, heavy], [heavy, Sizing.fixed(190)], [light]], 500)
+    == [([190, 310], 0), ([310, 190], 0), ([190], 310)]
+}
+
+test "it shares that room with a neighbor that has no twin" {
+  light = Sizing { min: 100, basis: 100 }
+  heavy = Sizing { min: 300, basis: 300, grow: 1000 }
+  expect widths_and_spare([[light, heavy, Sizing {}], [heavy, Sizing.fixed(190)], [light]], 500)
+    == [([145, 310, 45], 0), ([310, 190], 0), ([145], 355)]
+}
