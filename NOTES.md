@@ -14,11 +14,15 @@
    parent's width exactly.
 2. No child goes below its minimum or above its maximum.
 3. Identically configured siblings in one row differ by at most one pixel.
-4. No room is left empty that a child could take, unless rule 3 holds that child back, and nothing
-   overflows that could shrink or wrap.
-5. Wrapping never loses, repeats or reorders a child.
-6. A named spacing value means what it meant in the old module.
-7. The change notes list every screen width in the range at which a layout shifts, and no other.
+4. No room is left empty that a child could take, unless rule 3 holds that child to a sibling on a
+   full line. Nothing overflows that could shrink or wrap.
+5. Wrapping never loses, repeats or reorders a child, and each line holds as many as fit.
+6. The children on a line grow or shrink in proportion to their weights, to within a pixel, except
+   where a limit or rule 3 stops one.
+7. An inner row has the width of the child that holds it.
+8. A named spacing value means what it meant in the old module.
+9. The change notes list every screen width in the range at which a layout shifts, and no other.
+   Each note has the right child, direction and amount, under the component that defines its row.
 
 ## Other rules
 - Siblings are identically configured if their `min`, `basis`, `max`, `grow` and `shrink` are the

@@ -1,7 +1,7 @@
 // Lays out a row, on as many lines as it needs.
 import ./lines { Line, Sizing, accounts_for, is_within_limits, needed_width, twins_match }
 import ./sharing { Pixels }
-import ./twins
+import ./twins { has_own_share, sets_width }
 
 pub data Row { children: List<Sizing>, gap: Pixels = 0, wraps: Bool = true }
 
@@ -41,7 +41,7 @@ fn Row.break_lines(self, width: Pixels) -> List<List<Sizing>> {
   groups
 }
 
-// The claims are rules 1 to 5 of NOTES.md, in order.
+// The claims are rules 1 to 6 of NOTES.md, in order.
 pub fn Row.lay_out(self, width: Pixels) -> List<Line> {
   claim every line in result { accounts_for(line, @gap, width) }
   claim every line in result {
@@ -55,8 +55,8 @@ pub fn Row.lay_out(self, width: Pixels) -> List<Line> {
 
   claim every line in result {
     every i, child in line.children {
-      if line.spare > 0 and child.grow > 0 and line.widths[i] < child.max {
-        result.count(other => other.children.has(child)) > 1
+      if line.spare > 0 and line.widths[i] < if child.grow > 0 { child.max } else { child.basis } {
+        any other in result { other.spare == 0 and other.children.has(child) }
       }
     }
   }
@@ -78,6 +78,14 @@ pub fn Row.lay_out(self, width: Pixels) -> List<Line> {
   }
 
   claim result.map(line => line.children).flat_map(group => group) == @children
+  claim every line in result {
+    every child in line.children {
+      has_own_share(line, child)
+        or (result.count(other => other.children.has(child)) > 1
+          and any other in result { sets_width(other, child) })
+    }
+  }
+
   claim terminates
 
   twins.fit_together(@break_lines(width), @gap, width)

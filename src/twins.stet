@@ -254,7 +254,7 @@ fn settle(edit fitted: List<Line>, held: Map<Sizing, Pixels>, gap: Pixels, width
 }
 
 // Whether `line` is full, and has given this twin its share.
-spec fn sets_width(line: Line, twin: Sizing) -> Bool {
+pub spec fn sets_width(line: Line, twin: Sizing) -> Bool {
   line.spare == 0 and line.children.has(twin) and has_own_share(line, twin)
 }
 
