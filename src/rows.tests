@@ -50,3 +50,37 @@ test "twins are only held back by a line that's full" (kinds: List<Kind>, gap: u
     }
   }
 }
+
+// The pixels that a child has gained for each unit of its weight, which is negative if it shrank.
+fn stretch(child: Sizing, width: Int) -> F64 {
+  F64(width - child.basis) / F64(if width >= child.basis { child.grow } else { child.shrink })
+}
+
+// A line is fitted again at most once for each kind, and its rounding can cost a pixel per child.
+fn is_most_stretched(child: Sizing, width: Pixels, line: Line) -> Bool {
+  rounding = 2 + Kind.all.size * line.children.size
+  for i, other in line.children {
+    if line.widths[i] == other.smallest() { continue }
+    if stretch(other, line.widths[i] - 1) > stretch(child, width + rounding) { return false }
+  }
+
+  true
+}
+
+// The claims don't say which full line sets a twin's width, or how it compares with other twins.
+test "a child can only grow by taking from one that's no more stretched" (
+  slots: [Kind?; 12],
+  gap: u8,
+) {
+  row = Row { children: slots.filter_map(slot => slot?.sizing), gap }
+  for width in 2000..9000 by 233 {
+    fitted = row.lay_out(width)
+    for line in fitted {
+      for i, child in line.children {
+        if line.widths[i] == child.max { continue }
+        tight = fitted.filter(other => other.spare == 0 and other.children.has(child))
+        expect tight.any(other => is_most_stretched(child, line.widths[i], other))
+      }
+    }
+  }
+}

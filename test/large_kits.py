@@ -1,11 +1,13 @@
 #!/usr/bin/env python3
-"""Runs the built program on large kits, and checks the spec's three rules on what it prints."""
+"""Runs the built program on large kits, and checks rules 1 to 7 of NOTES.md on what it prints."""
 import collections
 import csv
 import json
+import math
 import os
 import random
 import subprocess
+from fractions import Fraction
 
 LIMIT = 1_000_000_000
 rng = random.Random(1)
@@ -29,6 +31,25 @@ def run(command, first, last):
     return subprocess.run(arguments, capture_output=True, text=True)
 
 
+Sizing = collections.namedtuple("Sizing", "min basis max grow shrink")
+
+
+def smallest(sizing):
+    return sizing.min if sizing.shrink else sizing.basis
+
+
+def largest(sizing):
+    return sizing.max if sizing.grow else sizing.basis
+
+
+def stretch(sizing, width):
+    """The pixels gained for each unit of weight, with no bound for a width past the child's limits."""
+    if not smallest(sizing) <= width <= largest(sizing):
+        return math.copysign(math.inf, width - sizing.basis)
+    gained = width - sizing.basis
+    return gained and Fraction(gained, sizing.grow if gained > 0 else sizing.shrink)
+
+
 def check_row(row, row_width, path, records_by_path):
     records = records_by_path[path]
     assert [record["child"] for record in records] == [child["name"] for child in row["children"]]
@@ -37,15 +58,36 @@ def check_row(row, row_width, path, records_by_path):
     for child, record in zip(row["children"], records):
         width = int(record["width"])
         assert child["min"] <= width <= child["max"], record
-        lines[record["line"], int(record["spare"]), int(record["overflow"])].append(width)
-        twins[tuple(child[key] for key in ("min", "basis", "max", "grow", "shrink"))].append(width)
+        sizing = Sizing(*(child[key] for key in Sizing._fields))
+        line = (record["line"], int(record["spare"]), int(record["overflow"]))
+        lines[line].append((sizing, width))
+        twins[sizing].append((line, width))
         if "row" in child:
             check_row(child["row"], width, f"{path}/{child['name']}", records_by_path)
 
     gap = int(row["gap"].removesuffix("px"))
-    for (_, spare, overflow), widths in lines.items():
-        assert sum(widths) + gap * (len(widths) - 1) + spare - overflow == row_width, records[0]
-    assert all(max(widths) - min(widths) <= 1 for widths in twins.values()), records[0]
+    wraps = row.get("wrap", True)
+    assert wraps or len(lines) == 1, records[0]
+    split = {sizing for sizing, placed in twins.items() if len({line for line, _ in placed}) > 1}
+    needed_above = math.inf
+    for (_, spare, overflow), placed in lines.items():
+        gaps = gap * (len(placed) - 1)
+        assert sum(width for _, width in placed) + gaps + spare - overflow == row_width, records[0]
+
+        needed = sum(smallest(sizing) for sizing, _ in placed) + gaps
+        assert overflow == max(needed - row_width, 0), records[0]
+        assert not (overflow and wraps and len(placed) > 1), records[0]
+        assert needed_above + gap + smallest(placed[0][0]) > row_width, records[0]
+        needed_above = needed
+
+        free = [(sizing, width) for sizing, width in placed if sizing not in split]
+        highest_low = max((stretch(sizing, width - 1) for sizing, width in free), default=-math.inf)
+        assert all(highest_low < stretch(sizing, width + 1) for sizing, width in free), records[0]
+
+    for sizing, placed in twins.items():
+        widths = [width for _, width in placed]
+        assert max(widths) - min(widths) <= 1, records[0]
+        assert min(widths) == largest(sizing) or any(spare == 0 for (_, spare, _), _ in placed), records[0]
 
 
 def check(row, first, last):
@@ -66,6 +108,14 @@ def check(row, first, last):
 
 check(random_row(depth=2, count=4), 0, 1920)
 check(random_row(depth=0, count=1000), 1900, 1920)
+
+uneven = [
+    {"min": low, "basis": low, "max": LIMIT, "grow": grow, "shrink": 1}
+    for low, grow in [(40, 1), (70, 2), (130, 1000), (190, 0), (110, 3000)]
+]
+for count in range(5, 11):
+    children = [{"name": str(index), **rng.choice(uneven)} for index in range(count)]
+    check({"gap": "4px", "children": children}, 100, 700)
 
 huge = {"min": 0, "basis": LIMIT, "max": LIMIT, "grow": LIMIT, "shrink": LIMIT}
 for gap in (0, LIMIT):
