@@ -40,4 +40,5 @@
   looked up.
 - A name can't be blank, or have a slash, a backtick or a control character. Siblings can't share
   one, and nor can a component and a layout.
-- Rows that are nested many hundreds deep are refused, by the JSON reader or by Python.
+- Rows that are written many hundreds deep are refused by the JSON reader. If it's uses that nest
+  them so deep, only `compare` refuses the kit, since the old module can't measure it.

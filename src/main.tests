@@ -257,3 +257,20 @@ test "a bad command line or kit exits with 2" with scenarios {
     expect run_command("measure small --from=-1").exit_code == 2
   })
 }
+
+test "compare exits with 2, and prints no notes, if the old module fails" with scenarios {
+  // Uses join shallow components into rows that are too deep for Python's recursion.
+  var components: List<Text> = [`"30": {"children": []}`]
+  for index in 0..30 {
+    opening = `{"children": [{"name": "a", "row": `.repeat(39)
+    innermost = `{"children": [{"name": "a", "use": ` + "\"{index + 1}\"}]}"
+    components.push("\"{index}\": {opening}{innermost}{"}]}".repeat(39)}")
+  }
+
+  with_tool(() => {
+    write_file("deep", `{"components": {` + components.join(", ") + "}}")
+    result = run_command("compare deep --from 9 --to 9")
+    expect (result.exit_code, result.stdout) == (2, "")
+    expect result.stderr.starts_with("widths: the old module failed: RecursionError")
+  })
+}
