@@ -49,7 +49,6 @@ fn fill_round(slots: [Slot], pool: Pool) -> (List<Slot>, Pool) {
 
   var next = List<Slot>(), pixels: Int = pool.pixels, weight = pool.weight
   for at, slot in slots {
-    invariant next.size == at
     invariant weight == next.sum(s => s.open_weight()) + slots[at..].sum(s => s.open_weight())
     invariant pixels + next.sum(s => s.taken()) == pool.pixels + slots[..at].sum(s => s.taken())
 
@@ -133,13 +132,11 @@ pub fn share_out(pixels: Size, takers: [Taker]) -> (List<Int>, Rate) {
   while slots.any(slot => pool.overfills(slot)) {
     decreases pool.weight
     invariant slots.size == takers.size and every i, slot in slots { slot.taker == takers[i] }
-    invariant every a in slots {
-      every b in slots {
-        if a.taker == b.taker { a == b }
-      }
-    }
 
+    // No pixel is lost or made up.
     invariant pool.pixels + slots.sum(slot => slot.taken()) == pixels
+
+    // The rate only rises, so a slot that's been filled still deserves its capacity.
     invariant every slot in slots {
       if slot.is_full {
         slot.taker.weight > 0

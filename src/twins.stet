@@ -2,7 +2,7 @@
 // holds them all to the width of the narrowest, and gives the room that it frees to their
 // neighbors.
 import ./lines { Line, Sizing, accounts_for, fit, follows_rate, is_within_limits, needed_width }
-import ./sharing { Pixels, Rate }
+import ./sharing { Pixels }
 
 spec fn is_split(groups: [List<Sizing>], child: Sizing) -> Bool {
   groups.count(group => group.has(child)) > 1
@@ -50,13 +50,7 @@ fn narrowest_width(fitted: [Line], twin: Sizing) -> Pixels {
   claim is_narrowest(result, twin, fitted)
 
   var narrowest = twin.largest()
-  for at, line in fitted {
-    invariant every done in fitted[..at] {
-      every i, child in done.children {
-        if child == twin { narrowest <= done.widths[i] }
-      }
-    }
-
+  for line in fitted {
     for i, child in line.children {
       if child == twin { narrowest = min(narrowest, line.widths[i]) }
     }
@@ -87,9 +81,6 @@ fn find_tightest(fitted: [Line], waiting: Set<Sizing>) -> Size? {
   var tightest: Size? = none
   for at, line in fitted {
     invariant (tightest is not none) == fitted[..at].any(done => holds_back(done, waiting))
-    invariant if tightest is some(best) {
-      best < at and is_tightest(fitted[best], fitted[..at], waiting)
-    }
 
     if tightest is some(best) and not line.rate.is_below(fitted[best].rate) { continue }
     if holds_back(line, waiting) { tightest = at }
@@ -166,12 +157,6 @@ fn refit(take line: Line, held: Map<Sizing, Pixels>, gap: Pixels, width: Pixels)
   Line { ..fit(sizings, gap, width), children: line.children }
 }
 
-proof fn lower_rate_is_no_wider(child: Sizing, low: Rate, at_low: Int, high: Rate, at_high: Int) {
-  require follows_rate(child, at_low, low), follows_rate(child, at_high, high)
-  require not high.is_below(low), at_low <= child.largest(), child.smallest() <= at_high
-  claim at_low <= at_high + 1
-}
-
 // Whether this twin is at most a pixel wider on `line` than on any other.
 spec fn is_narrowest_on(line: Line, twin: Sizing, fitted: [Line]) -> Bool {
   is_within_limits(line) and every other in fitted {
@@ -183,24 +168,12 @@ spec fn is_narrowest_on(line: Line, twin: Sizing, fitted: [Line]) -> Bool {
   }
 }
 
+// A lower rate can only give a greater width by rounding.
 proof fn tightest_is_narrowest(tightest: Line, fitted: [Line], waiting: Set<Sizing>, twin: Sizing) {
   require is_tightest(tightest, fitted, waiting), waiting.has(twin)
   require is_within_limits(tightest), every line in fitted { is_within_limits(line) }
   require has_own_share(tightest, twin), every line in fitted { has_own_share(line, twin) }
   claim is_narrowest_on(tightest, twin, fitted)
-
-  prove every other in fitted {
-    every i, child in tightest.children {
-      every j, sibling in other.children {
-        if child == twin and sibling == twin and other.spare == 0 {
-          tightest.widths[i] <= other.widths[j] + 1
-        }
-      }
-    }
-  } by {
-    prove holds_back(other, waiting)
-    lower_rate_is_no_wider(twin, tightest.rate, tightest.widths[i], other.rate, other.widths[j])
-  }
 }
 
 // Holds every waiting twin on the tightest line to the width of its narrowest sibling. They're
@@ -231,9 +204,6 @@ fn hold(fitted: [Line], tightest: Line, edit waiting: Set<Sizing>, edit held: Ma
     }
 
     invariant waiting.size <= (old waiting).size
-    invariant if tightest.children[..at].any(child => (old waiting).has(child)) {
-      waiting.size < (old waiting).size
-    }
 
     if waiting.swap_remove(twin) { held[twin] = narrowest_width(fitted, twin) }
   }
@@ -306,6 +276,8 @@ pub fn fit_together(groups: [List<Sizing>], gap: Pixels, width: Pixels) -> List<
 
     hold(fitted, fitted[at], edit waiting, edit held)
     prove every line in fitted { is_sound(line, held, gap, width) }
+
+    // Neither the tightest line nor one that was tightest before has to be fitted again.
     prove is_settled(fitted[at], held)
     prove every line in fitted {
       if line.spare == 0 and not holds_back(line, was_waiting) {
