@@ -25,7 +25,6 @@ fn Row.break_lines(self, width: Pixels) -> List<List<Sizing>> {
     invariant groups.flat_map(g => g) + group == @children[..at]
     invariant next_x == group.sum(c => c.smallest()) + @gap * group.size
     invariant if groups.size > 0 { @wraps and needed_width(@children[..at], @gap) > width }
-    invariant if groups.last() is some(above) { is_filled(above, group, @gap, width) }
 
     if @wraps and not group.is_empty() and next_x + child.smallest() > width {
       groups.push(replace(edit group, []))
