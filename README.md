@@ -60,18 +60,38 @@ For every row at every width, whenever the calculation returns (`Row.lay_out`, i
 - On each line, children + gaps + spare room − overflow is exactly the row's width.
 - No child is below its minimum or above its maximum.
 - Identically configured siblings differ by at most one pixel, even on different lines.
-- A line has spare room only if each child on it that can grow is at its maximum, or has an
-  identical sibling on another line.
+- A line has spare room only if each child on it is as wide as it can grow, or has an identical
+  sibling on a line with no spare room.
 - A line overflows only if each child on it that can shrink is at its minimum. If the row may wrap,
   that line has just one child.
-- Wrapping keeps every child, in order, and a row that can shrink to fit stays on one line.
+- Wrapping keeps every child, in order. A row that can shrink to fit stays on one line, and a line
+  ends only when the next child wouldn't fit, even with all of them shrunk.
+- Each line has one rate, and a child's width is its basis plus its weight times that rate, rounded
+  up or down, or else the limit that this would pass. The one exception is a child whose identical
+  sibling has such a width on another line, which has no spare room.
 
-The calculation is also proved never to loop forever. Its indexes and arithmetic are checked at run
-time.
+For nested rows, whenever the calculation returns (`Layout.measure`, in src/layouts.stet):
+- The outer row has the screen's width, and an inner row has the width of the child that holds it.
+- The places that both commands read have those widths and lines, one for each child, in order.
+- Each line's first child is at `x` = 0, and each other is one gap after the child before it.
+
+Both calculations are proved never to loop forever. As a kit is read, each child is proved to keep
+the limits, basis and weights that were decoded for it, and to be refused for its limits only if
+they contradict each other.
+
+The proofs stop there. They don't cover how rows are found in a kit, the comparison with the old
+module, or anything that's printed.
+
+## What's checked at run time
+Indexes and arithmetic, and that the old module finds the same rows and the same number of children
+as this program. If one of these fails, the command panics and exits with 101.
 
 ## What's only tested
-- That shares follow the weights, that each line holds as many children as fit, and that identical
-  siblings are held no narrower than they need to be.
-- Reading a kit, passing a child's width to the row inside it, and the `x` positions.
+- That it's the tightest line that sets the width of identical siblings on different lines.
+- Decoding a kit, its defaults and refusals, and which child holds which row. `measure`'s whole
+  output is compared with what generated kits mean (src/drawn_kits.tests).
+- Finding the shifts and writing the notes. `compare`'s whole output and its exit code are compared
+  with a plain model's on the same kits (src/model_notes.tests).
+- The command line's defaults and errors.
 - The Python module, including the spacing lookup.
-- Finding the shifts, and printing the notes and the CSV.
+- That what the built program prints keeps the rules on large kits (test/large_kits.py).
