@@ -72,3 +72,12 @@ test "names have to make paths that can be told apart" {
   expect child_refusal(`{"name": ` + name + "}").starts_with("bar: the name {name} is blank")
   expect refusal(`{"layouts": {` + name + `: {"children": []}}}`).starts_with("layouts: the name")
 }
+
+test "a long chain of uses is refused" {
+  components = List.filled_by(
+    1200,
+    index => "\"{index}\": \{\"children\": [\{\"name\": \"a\", \"use\": \"{index + 1}\"}]}",
+  )
+  expect refusal(`{"components": {` + components.join(", ") + `, "1200": {"children": []}}}`)
+    == "0: its rows are nested more than 1000 deep"
+}
