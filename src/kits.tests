@@ -81,3 +81,32 @@ test "a long chain of uses is refused" {
   expect refusal(`{"components": {` + components.join(", ") + `, "1200": {"children": []}}}`)
     == "0: its rows are nested more than 1000 deep"
 }
+
+// `depth` rows, one inside another. The last has these children, and the others a shallow row too.
+fn nested_rows(depth: Int, innermost: Str) -> Text {
+  opening = `{"children": [{"name": "side", "row": {"children": []}}, {"name": "a", "row": `
+  opening.repeat(depth - 1) + `{"children": [` + innermost + "]}" + "}]}".repeat(depth - 1)
+}
+
+// The JSON reader allows 128. Fewer would mean more components, which are slow to expand.
+type RowsPerComponent = Int where 60 <= it <= 128
+
+test "rows may be 1,000 deep and no deeper, however uses join them" (
+  rows_each: RowsPerComponent,
+  is_layout: Bool,
+  is_innermost_first: Bool,
+) {
+  for depth in [1000, 1001] {
+    var parts = List<Text>()
+    for above in 0..depth by rows_each {
+      next = above + rows_each
+      child: Text = if next < depth { "\{\"name\": \"a\", \"use\": \"{next}\"}" } else { "" }
+      parts.push("\"{above}\": {nested_rows(min(next, depth) - above, child)}")
+    }
+
+    layout: Text = if is_layout { parts.remove(0) } else { "" }
+    if is_innermost_first { parts.reverse() }
+    expect refusal("\{\"layouts\": \{{layout}}, \"components\": \{{parts.join(", ")}}}")
+      == if depth == 1000 { "accepted" } else { "0: its rows are nested more than 1000 deep" }
+  }
+}
