@@ -40,5 +40,5 @@
   looked up.
 - A name can't be blank, or have a slash, a backtick or a control character. Siblings can't share
   one, and nor can a component and a layout.
-- Rows that are written many hundreds deep are refused by the JSON reader. If it's uses that nest
-  them so deep, only `compare` refuses the kit, since the old module can't measure it.
+- A kit is refused if its rows are written more than 128 deep, or if uses nest them more than 1,000
+  deep. `compare` gives up a few levels sooner, where the old module does.

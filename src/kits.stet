@@ -6,6 +6,9 @@ import ./lines { Sizing }
 import ./rows { Row }
 import ./sharing { Pixels, Weight, max_number }
 
+// This is Python's limit on recursion, so the old module has never measured anything deeper.
+const max_row_depth = 1000
+
 // `layouts` has each component on its own, and then the customers' layouts.
 pub data Kit { layouts: List<Layout>, old_kit: OldKit }
 
@@ -75,6 +78,8 @@ fn KitJson.flatten(
   position: Position,
   edit nested: List<NestedRow>,
 ) {
+  max_depth max_row_depth
+
   row_index = nested.size
   nested.push(row.resolve(old_kit, position))
 
@@ -144,6 +149,10 @@ fn KitJson.layout(self, old_kit: OldKit, name: Str, row: RowJson) -> Layout {
   check_name(name, if is_component { "components" } else { "layouts" })
 
   var nested = List<NestedRow>()
-  @flatten(old_kit, row, Position { path: name, owners: [name], parent: none }, edit nested)
+  outermost = Position { path: name, owners: [name], parent: none }
+  @flatten(old_kit, row, outermost, edit nested) catch TooDeep(_) {
+    fail invalid(name, "its rows are nested more than {max_row_depth} deep")
+  }
+
   Layout { name, is_component, rows: nested }
 }

@@ -259,12 +259,12 @@ test "a bad command line or kit exits with 2" with scenarios {
 }
 
 test "compare exits with 2, and prints no notes, if the old module fails" with scenarios {
-  // Uses join shallow components into rows that are too deep for Python's recursion.
-  var components: List<Text> = [`"30": {"children": []}`]
-  for index in 0..30 {
-    opening = `{"children": [{"name": "a", "row": `.repeat(39)
+  // Uses join shallow components into 1,000 levels, which is too deep for Python's recursion.
+  var components: List<Text> = [`"27": {"children": []}`]
+  for index in 0..27 {
+    opening = `{"children": [{"name": "a", "row": `.repeat(36)
     innermost = `{"children": [{"name": "a", "use": ` + "\"{index + 1}\"}]}"
-    components.push("\"{index}\": {opening}{innermost}{"}]}".repeat(39)}")
+    components.push("\"{index}\": {opening}{innermost}{"}]}".repeat(36)}")
   }
 
   with_tool(() => {
