@@ -75,9 +75,12 @@ For nested rows, whenever the calculation returns (`Layout.measure`, in src/layo
 - The places that both commands read have those widths and lines, one for each child, in order.
 - Each line's first child is at `x` = 0, and each other is one gap after the child before it.
 
-Both calculations are proved never to loop forever. As a kit is read, each child is proved to keep
-the limits, basis and weights that were decoded for it, and to be refused for its limits only if
-they contradict each other.
+Both calculations are proved never to loop forever.
+
+For each row that's read from a kit (`RowJson.resolve`, in src/kits.stet):
+- It keeps its `wrap`, and its children in order, each with the limits, basis and weights that were
+  decoded for it.
+- The check on a child's limits refuses them only if they contradict each other.
 
 The proofs stop there. They don't cover how rows are found in a kit, the comparison with the old
 module, or anything that's printed.

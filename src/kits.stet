@@ -54,12 +54,14 @@ fn check_name(name: Str, within_path: Str) {
   }
 }
 
+spec fn is_as_written(sizing: Sizing, child: ChildJson) -> Bool {
+  (sizing.min, sizing.basis, sizing.max) == (child.min, child.basis else child.min, child.max)
+    and (sizing.grow, sizing.shrink) == (child.grow, child.shrink)
+}
+
 fn ChildJson.sizing(self, path: Str) -> Sizing {
   claim succeeds == (@min <= (@basis else @min) <= @max)
-  claim if succeeds {
-    (result.min, result.basis, result.max) == (@min, @basis else @min, @max)
-      and (result.grow, result.shrink) == (@grow, @shrink)
-  }
+  claim if succeeds { is_as_written(result, self) }
 
   basis = @basis else @min
   if @min > @max { fail invalid(path, "min is above max") }
@@ -104,6 +106,12 @@ fn KitJson.flatten(
 }
 
 fn RowJson.resolve(self, old_kit: OldKit, position: Position) -> NestedRow {
+  claim if succeeds {
+    result.row.wraps == @wrap
+      and result.row.children.size == @children.size
+      and every i, child in @children { is_as_written(result.row.children[i], child) }
+  }
+
   Position { path, owners, parent } = position
   var names = Set<Text>(), children = List<Sizing>()
   for child in @children {
