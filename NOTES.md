@@ -3,11 +3,21 @@
 ## Open questions
 - **Does "in one row" still hold after the row wraps?** It's taken to, since that satisfies both
   readings. So a card that's alone on the last line keeps the width of the cards above it, and the
-  rest of its line is reported as spare room. In CSS flexbox, it would stretch.
+  rest of its line is reported as spare room. In CSS flexbox, it would stretch. This also ties
+  unrelated children that both have the defaults: if one is squeezed to 0 px, so is the other.
 - **When does a row wrap?** Only when its children can't shrink enough to fit, which changes the
-  fewest layouts. CSS flexbox wraps before it shrinks.
+  fewest layouts. So children with a `basis` and no `min` shrink to nothing before they wrap. CSS
+  flexbox wraps before it shrinks.
 - **How small a change is a shift?** One of more than a pixel, unless `--tolerance` says otherwise.
-  The old widths have fractions, so rounding alone changes nearly every one by a little.
+  The old widths have fractions, so rounding alone changes nearly every one by a little. In a nested
+  row that can add up to just over a pixel, which is then noted as a shift.
+- **Should small moves in nested rows be added up?** They aren't: the tolerance applies to a child's
+  position in its own row. So with `--tolerance 4`, a child that moves 4 px in a row that moves 4 px
+  doesn't shift, though it moves 8 px on the screen. Comparing positions on the screen would catch
+  that, but would note more moves that come only from rounding.
+- **Should a kit's size be limited?** Only its depth is. Every use is expanded in memory, so 20
+  components that each use the next one twice take 2 GB, and each further one doubles that. A limit
+  on the number of rows would refuse such a kit, along with any real one that's larger.
 
 ## Rules that must always hold
 1. On every line, the children, the gaps and the reported spare room or overflow account for the
@@ -27,6 +37,8 @@
 ## Other rules
 - Siblings are identically configured if their `min`, `basis`, `max`, `grow` and `shrink` are the
   same, whatever is inside them. Across lines, they take the width that the tightest line gives them.
+- That width is in whole pixels, and the other children on a line make up for its rounding. So one
+  that's beside many identical siblings can get several pixels narrower as the screen gets wider.
 - Missing room is shared by `shrink` alone. Unlike in CSS, it isn't scaled by `basis`.
 - Children start at the left, so spare room and overflow are at the right. Odd pixels are spread
   along the line.

@@ -90,7 +90,8 @@ Indexes and arithmetic, and that the old module finds the same rows and the same
 as this program. If one of these fails, the command panics and exits with 101.
 
 ## What's only tested
-- That it's the tightest line that sets the width of identical siblings on different lines.
+- That it's the tightest line that sets the width of identical siblings on different lines. The
+  test allows several pixels of rounding for each child on the line.
 - Decoding a kit, its defaults and refusals, and which child holds which row. `measure`'s whole
   output is compared with what generated kits mean (src/drawn_kits.tests).
 - Finding the shifts and writing the notes. `compare`'s whole output and its exit code are compared
