@@ -194,6 +194,121 @@ test "rounding can make an inner row overflow more" with scenarios {
   })
 }
 
+const panel_kit = `
+  {"layouts": {"page": {"children": [
+    {"name": "logo", "max": 96}, {"name": "search"},
+    {"name": "panel", "basis": 200, "grow": 0, "shrink": 0, "row": {"children": [
+      {"name": "icon", "max": 46}, {"name": "label"},
+      {"name": "button", "basis": 100, "grow": 0, "shrink": 0}]}}]}}}
+  `
+
+fn compare_panel(tolerance: Pixels) -> CommandResult {
+  write_file("kit", panel_kit)
+  run_command("compare kit --from 400 --to 400 --tolerance {tolerance}")
+}
+
+test "small moves in nested rows add up to a move on the screen" with scenarios {
+  expected = """
+    # Width changes
+
+    Screen widths 400 to 400 px, with a tolerance of 4 px.
+
+    - Layout `page` shifts at 400.
+
+    ## Layout `page`
+
+    ### In `page/panel`
+
+    - `button` moves right on the screen at 400 (most at 400: 292 → 300 px).
+
+    """
+  with_tool(() => {
+    expect compare_panel(4) == CommandResult { exit_code: 1, stdout: expected }
+  })
+}
+
+test "a move on the screen of exactly the tolerance isn't a shift" with scenarios {
+  expected = """
+    # Width changes
+
+    Screen widths 400 to 400 px, with a tolerance of 8 px.
+
+    - Layout `page` doesn't shift.
+
+    """
+  with_tool(() => {
+    expect compare_panel(8) == CommandResult { stdout: expected }
+  })
+}
+
+test "a child that's noted as moving in its row isn't noted again for the screen" with scenarios {
+  expected = """
+    # Width changes
+
+    Screen widths 400 to 400 px, with a tolerance of 3 px.
+
+    - Layout `page` shifts at 400.
+
+    ## Layout `page`
+
+    ### In `page`
+
+    - `search` is wider at 400 (most at 400: 100 → 104 px).
+    - `panel` moves right at 400 (most at 400: 196 → 200 px).
+    - The row has less spare room at 400 (most at 400: 4 → 0 px).
+
+    ### In `page/panel`
+
+    - `label` is wider at 400 (most at 400: 50 → 54 px).
+    - `button` moves right at 400 (most at 400: 96 → 100 px).
+    - The row has less spare room at 400 (most at 400: 4 → 0 px).
+
+    """
+  with_tool(() => {
+    expect compare_panel(3) == CommandResult { exit_code: 1, stdout: expected }
+  })
+}
+
+test "what moves on the screen as a whole is noted once" with scenarios {
+  kit = `
+    {"components": {"buy": {"children": [
+       {"name": "price", "min": 54}, {"name": "stock", "basis": 54},
+       {"name": "button", "basis": 100, "grow": 0, "shrink": 0, "row": {"children": [
+         {"name": "icon", "basis": 20, "grow": 0, "shrink": 0}, {"name": "text"}]}}]}},
+     "layouts": {"shop": {"children": [
+       {"name": "menu", "min": 100}, {"name": "title", "basis": 100},
+       {"name": "panel", "basis": 200, "grow": 0, "shrink": 0, "use": "buy"}]}}}
+    `
+  expected = """
+    # Width changes
+
+    Screen widths 390 to 400 px, with a tolerance of 4 px.
+
+    - Component `buy` doesn't shift.
+    - Layout `shop` shifts at 390–399.
+
+    ## Component `buy`
+
+    ### In `shop/panel`
+
+    - `button` moves left on the screen at 392–399 (most at 392: 300 → 292 px).
+
+    ## Layout `shop`
+
+    ### In `shop`
+
+    - `title` is narrower at 390–391 (most at 390: 95 → 90 px).
+    - `panel` moves left at 390–391 (most at 390: 195 → 190 px).
+    - The row overflows less at 390–391 (most at 390: 5 → 0 px).
+
+    """
+  with_tool(() => {
+    write_file("kit", kit)
+    expect run_command("compare kit --from 390 --to 400 --tolerance 4")
+      == CommandResult { exit_code: 1, stdout: expected }
+  })
+}
+
 type SmallTolerance = Int where 0 <= it <= 3
 
 test "compare prints a model's notes for a generated kit" (
