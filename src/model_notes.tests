@@ -14,12 +14,12 @@ fn row_differences(before: OldRow, after: ExpectedRow, tolerance: Pixels) -> Lis
   for index, child in after.children {
     box = before.boxes[index]
     subject = "`{child.name}`"
-    lengths.push((3 * index + 1, subject, box.width, child.width, "is wider", "is narrower"))
+    lengths.push((4 * index + 1, subject, box.width, child.width, "is wider", "is narrower"))
     if child.line == 1 {
-      lengths.push((3 * index + 2, subject, box.x, child.x, "moves right", "moves left"))
+      lengths.push((4 * index + 2, subject, box.x, child.x, "moves right", "moves left"))
     } else {
       found.push(Difference {
-        rank: 3 * index,
+        rank: 4 * index,
         words: "{subject} wraps to a later line",
         size: F64(child.line),
         amount: "line {child.line}",
@@ -31,7 +31,7 @@ fn row_differences(before: OldRow, after: ExpectedRow, tolerance: Pixels) -> Lis
   old_overflow = old_spare - before.left_over
   spare = after.lines.map(line => line.spare).max() else panic("a row has a line")
   overflow = after.lines.map(line => line.overflow).max() else panic("a row has a line")
-  last = 3 * after.children.size
+  last = 4 * after.children.size
   lengths.push((last, "The row", old_spare, spare, "has more spare room", "has less spare room"))
   lengths.push((last + 1, "The row", old_overflow, overflow, "overflows more", "overflows less"))
 
@@ -40,6 +40,62 @@ fn row_differences(before: OldRow, after: ExpectedRow, tolerance: Pixels) -> Lis
     if size <= F64(tolerance) { continue }
     words = "{subject} {if F64(now) > was { if_more } else { if_less }}"
     found.push(Difference { rank, words, size, amount: "{was} → {now} px" })
+  }
+
+  found
+}
+
+// A child at one screen width. Its `path` is also that of any row inside it.
+data Placed { path: Text, old_hundredths: Int, x: Int, is_wrapped: Bool }
+
+fn all_children(before: [OldRow], after: [ExpectedRow]) -> List<Placed> {
+  var children = List<Placed>()
+  for row_index, row in after {
+    for index, child in row.children {
+      old_x = before[row_index].boxes[index].x
+      children.push(Placed {
+        path: "{row.path}/{child.name}",
+        old_hundredths: old_x.to_fixed(2).replace(".", "").to_int() else panic("that's a number"),
+        x: child.x,
+        is_wrapped: child.line > 1,
+      })
+    }
+  }
+
+  children
+}
+
+fn hundredths_moved(chain: [Placed]) -> Int {
+  chain.sum(child => 100 * child.x - child.old_hundredths)
+}
+
+// `chain` is a child and all that hold it, from the outside in. A holder that moves on the screen
+// is either noted for it or inside something that's noted, so it rules out a note both ways.
+fn is_noted_on_screen(chain: [Placed], tolerance: Pixels) -> Bool {
+  moves_in_a_row = chain.any(child => hundredths_moved([child]).abs() > 100 * tolerance)
+  if moves_in_a_row or chain.any(child => child.is_wrapped) { return false }
+  for size in 1..=chain.size {
+    if hundredths_moved(chain[..size]).abs() > 100 * tolerance { return size == chain.size }
+  }
+
+  false
+}
+
+fn screen_differences(row: ExpectedRow, children: [Placed], tolerance: Pixels) -> List<Difference> {
+  var found = List<Difference>()
+  for index, child in row.children {
+    path = "{row.path}/{child.name}/"
+    chain = children.filter(other => path.starts_with("{other.path}/"))
+    if not is_noted_on_screen(chain, tolerance) { continue }
+
+    moved = hundredths_moved(chain)
+    was = F64(chain.sum(other => other.old_hundredths)) / 100.0
+    found.push(Difference {
+      rank: 4 * index + 3,
+      words: "`{child.name}` moves {if moved > 0 { "right" } else { "left" }} on the screen",
+      size: F64(moved.abs()),
+      amount: "{was} → {chain.sum(other => other.x)} px",
+    })
   }
 
   found
@@ -83,8 +139,11 @@ pub fn expected_notes(kit: DrawnKit, from: Pixels, to: Pixels, tolerance: Pixels
     var by_row = rows.map(_ => List<Sighting>())
     for screen_width in from..=to {
       before = old_kit.measure(name, screen_width)
-      for index, after in kit.expected_rows(name, screen_width) {
-        for difference in row_differences(before[index], after, tolerance) {
+      after = kit.expected_rows(name, screen_width)
+      children = all_children(before, after)
+      for index, row in after {
+        in_row = row_differences(before[index], row, tolerance)
+        for difference in in_row + screen_differences(row, children, tolerance) {
           by_row[index].push(Sighting { screen_width, difference })
         }
       }
