@@ -11,10 +11,6 @@
 - **How small a change is a shift?** One of more than a pixel, unless `--tolerance` says otherwise.
   The old widths have fractions, so rounding alone changes nearly every one by a little. In a nested
   row that can add up to just over a pixel, which is then noted as a shift.
-- **Should small moves in nested rows be added up?** They aren't: the tolerance applies to a child's
-  position in its own row. So with `--tolerance 4`, a child that moves 4 px in a row that moves 4 px
-  doesn't shift, though it moves 8 px on the screen. Comparing positions on the screen would catch
-  that, but would note more moves that come only from rounding.
 - **Should a kit's size be limited?** Only its depth is. Every use is expanded in memory, so 20
   components that each use the next one twice take 2 GB, and each further one doubles that. A limit
   on the number of rows would refuse such a kit, along with any real one that's larger.
@@ -33,6 +29,11 @@
 8. A named spacing value means what it meant in the old module.
 9. The change notes list every screen width in the range at which a layout shifts, and no other.
    Each note has the right child, direction and amount, under the component that defines its row.
+10. If `compare` says that a layout doesn't shift at a screen width, then no child in it wraps
+    there, and no child's width or position on the screen changes by more than the tolerance,
+    however deep it is.
+11. A move on the screen is never noted at a width where that child, or one that holds it, has
+    another note of moving or wrapping.
 
 ## Other rules
 - Siblings are identically configured if their `min`, `basis`, `max`, `grow` and `shrink` are the
@@ -42,8 +43,13 @@
 - Missing room is shared by `shrink` alone. Unlike in CSS, it isn't scaled by `basis`.
 - Children start at the left, so spare room and overflow are at the right. Odd pixels are spread
   along the line.
-- A shift is a change in a child's width, its position in its own row, or the row's spare room or
-  overflow. So a component that moves as a whole is noted once, under the row that holds it.
+- A shift is a change of more than the tolerance in a child's width, its position in its own row or
+  on the screen, or the row's spare room or overflow.
+- A child's old position on the screen is added up in exact hundredths, from each `x` as the old
+  module reports it.
+- A move on the screen is noted under the child's own row, after its other notes. If it goes both
+  ways, the direction that starts at the narrower screen comes first. Of equally large moves on the
+  screen, "most at" gives the one on the narrowest screen.
 - Wrapping is a shift whatever the tolerance. The notes give a wrapped row's largest spare room and
   largest overflow on any line.
 - Lengths and weights go from 0 to 1,000,000,000, so that totals can't overflow.

@@ -31,6 +31,14 @@ layout shifts, and then what changes, grouped by component. Here are a few of th
     - `account` wraps to a later line at 320–331 (most at 320: line 2).
     - `account` moves right at 717–1920 (most at 1200: 982 → 1104 px).
 
+A child's position on the screen is its own `x` plus that of every child that holds it, so moves
+that are each within the tolerance can add up to a shift:
+
+    - `button` moves right on the screen at 400 (most at 400: 292 → 300 px).
+
+Something that moves as a whole is noted once. So this note leaves out the screen widths at which
+the child, or one that holds it, is already noted as wrapping or moving.
+
 **measure** prints the new measurements as CSV, with a record for each child at each screen width.
 `spare` and `overflow` are for the child's whole line, and `x` is from the left edge of its row.
 

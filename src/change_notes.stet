@@ -2,25 +2,33 @@
 import ./shifts { Change, Comparison, Quantity, RowShifts, Shift, Sweep }
 
 fn pixels_changed(change: Change) -> Text {
-  "{change.before.to_fixed(2).without_trailing_zeros()} → {change.after} px"
+  before = match change.before {
+    :reported(length) => length.to_fixed(2)
+    :summed(length) => length.text()
+  }
+
+  "{before.without_trailing_zeros()} → {change.after} px"
 }
 
 table what_happens(quantity: Quantity, is_increase: Bool) -> Str {
-  :line(_)  | _     => "wraps to a later line"
-  :width(_) | true  => "is wider"
-  :width(_) | false => "is narrower"
-  :x(_)     | true  => "moves right"
-  :x(_)     | false => "moves left"
-  :spare    | true  => "has more spare room"
-  :spare    | false => "has less spare room"
-  :overflow | true  => "overflows more"
-  :overflow | false => "overflows less"
+  :line(_)     | _     => "wraps to a later line"
+  :width(_)    | true  => "is wider"
+  :width(_)    | false => "is narrower"
+  :x(_)        | true  => "moves right"
+  :x(_)        | false => "moves left"
+  :screen_x(_) | true  => "moves right on the screen"
+  :screen_x(_) | false => "moves left on the screen"
+  :spare       | true  => "has more spare room"
+  :spare       | false => "has less spare room"
+  :overflow    | true  => "overflows more"
+  :overflow    | false => "overflows less"
 }
 
 fn shift_note(row: RowShifts, shift: Shift) -> Text {
   change = shift.largest
   subject = match change.quantity {
-    :line(child) | :width(child) | :x(child) => "`{row.nested.child_names[child]}`"
+    :line(child) | :width(child) | :x(child) | :screen_x(child) =>
+      "`{row.nested.child_names[child]}`"
     :spare | :overflow => "The row"
   }
 
@@ -40,6 +48,7 @@ fn reading_order(quantity: Quantity) -> (Int, Int) {
     :line(child) => (child, 0)
     :width(child) => (child, 1)
     :x(child) => (child, 2)
+    :screen_x(child) => (child, 3)
     :spare => (Int.max_value(), 0)
     :overflow => (Int.max_value(), 1)
   }

@@ -309,6 +309,38 @@ test "what moves on the screen as a whole is noted once" with scenarios {
   })
 }
 
+test "a child's moves on the screen are noted from the narrowest screen up" with scenarios {
+  first_two = `{"name": "a", "min": 25, "max": 27}, {"name": "b", "basis": 25}`
+  inner = `{"children": [` + first_two + `, {"name": "c", "basis": 100}]}`
+  children = first_two + `, {"name": "c", "basis": 150, "row": ` + inner + "}"
+  with_tool(() => {
+    write_file("kit", `{"layouts": {"page": {"children": [` + children + "]}}}")
+    expect run_command("compare kit --from 180 --to 225 --tolerance 4").stdout.lines().last_items(2)
+      == [
+        "- `c` moves left on the screen at 180–187, 189 (most at 181: 91.56 → 85 px).",
+        "- `c` moves right on the screen at 220–225 (most at 225: 115.11 → 121 px).",
+      ]
+  })
+}
+
+// As floats, 19 - 17.81 is more than 9 - 7.81.
+test "of equal moves on the screen, a note gives the one on the narrowest screen" with scenarios {
+  kit = `
+    {"layouts": {"page": {"children": [
+      {"name": "a", "min": 30, "row": {"children": [
+        {"name": "a"},
+        {"name": "b", "min": 30, "row": {"children": [
+          {"name": "a", "max": 10}, {"name": "b"}, {"name": "c", "grow": 2}]}}]}},
+      {"name": "b"}]}}}
+    `
+  with_tool(() => {
+    write_file("kit", kit)
+    expect run_command("compare kit --from 31 --to 63 --tolerance 1").stdout
+      .lines()
+      .has("- `b` moves right on the screen at 31, 47, 63 (most at 31: 7.81 → 9 px).")
+  })
+}
+
 type SmallTolerance = Int where 0 <= it <= 3
 
 test "compare prints a model's notes for a generated kit" (

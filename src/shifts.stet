@@ -1,23 +1,42 @@
 // Finds the screen widths at which the new measurements differ from the old module's.
-import ./layouts { Layout, MeasuredRow, NestedRow, Parent }
-import ./legacy { OldKit, OldRow }
+import ./layouts { Layout, MeasuredRow, NestedRow, Parent, Place }
+import ./legacy { OldBox, OldKit, OldRow }
 import ./sharing { Pixels }
 import ./width_sets { WidthSet }
 
 // Something that's measured in a row. A child is given by its position there.
-pub type Quantity = line(child: Size) | width(child: Size) | x(child: Size) | spare | overflow
+pub type Quantity =
+  | line(child: Size)
+  | width(child: Size)
+  | x(child: Size)
+  | screen_x(child: Size)
+  | spare
+  | overflow
 
 // The old module rounds its lengths to two places.
-type Hundredths = Decimal(2)
+pub type Hundredths = Decimal(2)
 
-pub data Change { quantity: Quantity, before: F64, after: Int }
+// A position on the screen is a sum, which floats could take just past the tolerance.
+pub type OldLength = reported(F64) | summed(Hundredths)
 
-pub fn Change.is_increase(self) -> Bool { F64(@after) > @before }
-fn Change.size(self) -> F64 { (F64(@after) - @before).abs() }
+pub data Change { quantity: Quantity, before: OldLength, after: Int }
+
+fn Change.difference(self) -> F64 {
+  match @before {
+    :reported(length) => F64(@after) - length
+    :summed(length) => F64(Hundredths(@after) - length)
+  }
+}
+
+pub fn Change.is_increase(self) -> Bool { @difference() > 0.0 }
+fn Change.size(self) -> F64 { @difference().abs() }
 
 // Wrapping is a shift whatever the tolerance.
 fn Change.is_shift(self, tolerance: Pixels) -> Bool {
-  @quantity is :line(_) or @size() > F64(tolerance)
+  @quantity is :line(_) or match @before {
+    :reported(_) => @size() > F64(tolerance)
+    :summed(length) => (Hundredths(@after) - length).abs() > Hundredths(tolerance)
+  }
 }
 
 // One quantity's changes in one direction, over all the screen widths that were compared.
@@ -40,41 +59,86 @@ pub data Comparison {
 
 pub data Sweep { from: Pixels, to: Pixels, tolerance: Pixels }
 
-// Pairs each old measurement of a row with the new one.
-fn changes(before: OldRow, after: MeasuredRow) -> List<Change> {
-  require before.boxes.size == after.places.size
+// Where a child is on the screen. `is_noted` is whether it, or any child that holds it, is noted as
+// wrapping or moving.
+data ScreenPlace { before: Hundredths, after: Int, is_noted: Bool }
 
-  var found = List<Change>()
-  for child, place in after.places {
-    box = before.boxes[child]
-    found.push(Change { quantity: :width(child), before: box.width, after: place.width })
-    found.push(
-      if place.line == 0 {
-        Change { quantity: :x(child), before: box.x, after: place.x }
-      } else {
-        Change { quantity: :line(child), before: 0.0, after: place.line }
-      }
-    )
+const screen_edge = ScreenPlace { before: 0, after: 0, is_noted: false }
+
+data ComparedChild { shifts: List<Change>, on_screen: ScreenPlace }
+
+fn compare_child(
+  child: Size,
+  box: OldBox,
+  place: Place,
+  holder: ScreenPlace,
+  tolerance: Pixels,
+) -> ComparedChild {
+  width = Change { quantity: :width(child), before: :reported(box.width), after: place.width }
+  in_row = if place.line == 0 {
+    Change { quantity: :x(child), before: :reported(box.x), after: place.x }
+  } else {
+    Change { quantity: :line(child), before: :reported(0.0), after: place.line }
   }
 
+  old_x = Hundredths.from_float(box.x, :half_even) else panic("a row's total is far inside an Int")
+  (before, after) = (holder.before + old_x, holder.after + place.x)
+  on_screen = Change { quantity: :screen_x(child), before: :summed(before), after }
+
+  var shifts = List<Change>(), is_noted = holder.is_noted
+  if width.is_shift(tolerance) { shifts.push(width) }
+  if in_row.is_shift(tolerance) {
+    shifts.push(in_row)
+    is_noted = true
+  }
+
+  // What moves as a whole is noted once.
+  if not is_noted and on_screen.is_shift(tolerance) {
+    shifts.push(on_screen)
+    is_noted = true
+  }
+
+  ComparedChild { shifts, on_screen: ScreenPlace { before, after, is_noted } }
+}
+
+// Pairs a row's old spare room and overflow with the new ones.
+fn room_changes(before: OldRow, after: MeasuredRow) -> [Change; 2] {
   var spare = 0, overflow = 0
   for line in after.lines {
     (spare, overflow) = (max(spare, line.spare), max(overflow, line.overflow))
   }
 
-  found.push(Change { quantity: :spare, before: positive_part(before.left_over), after: spare })
-  found.push(Change {
-    quantity: :overflow,
-    before: positive_part(-before.left_over),
-    after: overflow,
-  })
-
-  found
+  (old_spare, old_overflow) = (positive_part(before.left_over), positive_part(-before.left_over))
+  [
+    Change { quantity: :spare, before: :reported(old_spare), after: spare },
+    Change { quantity: :overflow, before: :reported(old_overflow), after: overflow },
+  ]
 }
 
 // This is never -0.0, which would be printed with its sign.
 fn positive_part(length: F64) -> F64 {
   if length > 0.0 { length } else { 0.0 }
+}
+
+data ComparedRow { shifts: List<Change>, on_screen: List<ScreenPlace> }
+
+fn compare_row(
+  before: OldRow,
+  after: MeasuredRow,
+  holder: ScreenPlace,
+  tolerance: Pixels,
+) -> ComparedRow {
+  require before.boxes.size == after.places.size
+
+  var shifts = List<Change>(), on_screen = List<ScreenPlace>()
+  for child, place in after.places {
+    compared = compare_child(child, before.boxes[child], place, holder, tolerance)
+    shifts.extend(compared.shifts)
+    on_screen.push(compared.on_screen)
+  }
+
+  shifts.append(room_changes(before, after).filter(change => change.is_shift(tolerance)))
+  ComparedRow { shifts, on_screen }
 }
 
 // Whether a child keeps its line, and its width and its position on the screen are within the
@@ -120,9 +184,16 @@ fn Snapshot.shifts(self, tolerance: Pixels) -> List<List<Change>> {
     }
   }
 
-  var found = List<List<Change>>()
-  for row, measured in @after {
-    found.push(changes(@before[row], measured).filter(change => change.is_shift(tolerance)))
+  var found = List<List<Change>>(), on_screen = List<List<ScreenPlace>>()
+  for row, nested in @rows {
+    holder = match nested.parent {
+      some(parent) => on_screen[parent.row][parent.child]
+      none => screen_edge
+    }
+
+    compared = compare_row(@before[row], @after[row], holder, tolerance)
+    found.push(compared.shifts)
+    on_screen.push(compared.on_screen)
   }
 
   found

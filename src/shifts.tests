@@ -1,4 +1,5 @@
 import ./kits
+import ./rows { Row }
 
 fn kit_with(children: Str) -> kits.Kit {
   kits.parse(`{"components": {"bar": {"children": [` + children + "]}}}")
@@ -16,8 +17,8 @@ test "a shift begins where the old gap is more than the tolerance" {
 
   shifts = compared(children, 0, 200, 1).rows[0].shifts
   expect shifts.map(shift => (shift.largest_at, shift.largest)) == [
-    (200, Change { quantity: :width(1), before: 100.0, after: 150 }),
-    (200, Change { quantity: :spare, before: 50.0, after: 0 }),
+    (200, Change { quantity: :width(1), before: :reported(100.0), after: 150 }),
+    (200, Change { quantity: :spare, before: :reported(50.0), after: 0 }),
   ]
 }
 
@@ -45,14 +46,20 @@ type SmallTolerance = Int where 0 <= it <= 2
 // The model looks at one screen width, with none of the bookkeeping.
 fn differs(kit: kits.Kit, screen_width: Pixels, tolerance: Pixels) -> Bool {
   before = kit.old_kit.measure("bar", screen_width)
+  measured = kit.layouts[0].measure(screen_width)
   var pairs = List<(F64, Int)>()
-  for index, after in kit.layouts[0].measure(screen_width) {
+  for index, after in measured {
     [line] = after.lines else return true
     pairs.push((max(before[index].left_over, 0.0), line.spare))
     pairs.push((max(-before[index].left_over, 0.0), line.overflow))
     for child, box in before[index].boxes {
       pairs.push((box.x, after.places[child].x))
       pairs.push((box.width, line.widths[child]))
+
+      // These kits are only two rows deep.
+      holder = kit.layouts[0].rows[index].parent else continue
+      old_screen_x = ((before[0].boxes[holder.child].x + box.x) * 100.0).round() / 100.0
+      pairs.push((old_screen_x, measured[0].places[holder.child].x + after.places[child].x))
     }
   }
 
@@ -76,4 +83,34 @@ test "a screen width is listed exactly if something differs there" (
     expect found.screen_widths.has(screen_width) == expected
     expect shifts.any(shift => shift.screen_widths.has(screen_width)) == expected
   }
+}
+
+// The shifts in rows that are one inside another, each with one child that has this old `x` and
+// this new place.
+fn shifts_in_chain(chain: [(F64, Place)], tolerance: Pixels) -> List<List<Change>> {
+  var rows = List<NestedRow>()
+  for index in 0..chain.size {
+    parent: Parent? = if index > 0 { Parent { row: index - 1, child: 0 } } else { none }
+    rows.push(NestedRow { path: "", owner: "", parent, child_names: [], row: Row { children: [] } })
+  }
+
+  before =
+    chain.map(((x, _)) => OldRow { path: "", boxes: [OldBox { x, width: 0.0 }], left_over: 0.0 })
+  after = chain.map(((_, place)) => MeasuredRow { width: 0, lines: [], places: [place] })
+  Snapshot { rows, before, after }.shifts(tolerance)
+}
+
+fn at(x: Int) -> Place { Place { line: 0, x, width: 0 } }
+
+// As floats, the first three add up to just under 100.
+test "old positions are added in exact hundredths" {
+  expect shifts_in_chain([(50.01, at(51)), (20.22, at(21)), (29.77, at(30))], 2) == [[], [], []]
+  expect shifts_in_chain([(50.01, at(51)), (20.22, at(21)), (29.76, at(30))], 2)
+    == [[], [], [Change { quantity: :screen_x(0), before: :summed(99.99), after: 102 }]]
+}
+
+test "nothing inside a child that wraps or moves is noted as moving on the screen" {
+  holder = each(Place { ..at(10), line: 1 }, at(13), at(7))
+  found = shifts_in_chain([(10.0, holder), (0.0, at(2)), (0.0, at(2)), (0.0, at(2))], 2)
+  expect found.map(row => row.size) == [1, 0, 0, 0]
 }
