@@ -90,7 +90,7 @@ For each row that's read from a kit (`RowJson.resolve`, in src/kits.stet):
   decoded for it.
 - The check on a child's limits refuses them only if they contradict each other.
 
-For a layout's old and new measurements at one screen width (`Snapshot.shifts`, in src/shifts.stet):
+For a layout's comparison at one screen width (`Snapshot.shifts`, in src/changes.stet):
 - If no shift is found, then no child wraps, and no child's width or position on the screen changes
   by more than the tolerance, however deep it is.
 - A move on the screen is never found for a child if it, or one that holds it, is also found to wrap

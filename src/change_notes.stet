@@ -1,5 +1,6 @@
 // Writes the change notes, in Markdown.
-import ./shifts { Change, Comparison, Quantity, RowShifts, Shift, Sweep }
+import ./changes { Change, Quantity }
+import ./shifts { Comparison, RowShifts, Shift, Sweep }
 
 fn pixels_changed(change: Change) -> Text {
   before = match change.before {

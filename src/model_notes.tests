@@ -1,5 +1,5 @@
 // A slow, plain version of the change notes, written from README.md and NOTES.md. It keeps every
-// difference in a list, and shares no code with shifts, width_sets or change_notes.
+// difference in a list, and shares no code with changes, shifts, width_sets or change_notes.
 import ./drawn_kits { DrawnKit, ExpectedRow, printed_names }
 import ./legacy { OldKit, OldRow }
 import ./sharing { Pixels }
