@@ -90,9 +90,11 @@ For each row that's read from a kit (`RowJson.resolve`, in src/kits.stet):
   decoded for it.
 - The check on a child's limits refuses them only if they contradict each other.
 
-For a layout's comparison at one screen width (`Snapshot.shifts`, in src/changes.stet):
-- If no shift is found, then no child wraps, and no child's width or position on the screen changes
-  by more than the tolerance, however deep it is.
+For a layout's comparison with the old module (`compare`, in src/shifts.stet):
+- At each screen width in the range that isn't listed as shifting, no child wraps, and no child's
+  width or position on the screen changes by more than the tolerance, however deep it is.
+
+At any one screen width of that comparison (`Snapshot.shifts`, in src/changes.stet):
 - A move on the screen is never found for a child if it, or one that holds it, is also found to wrap
   or move.
 - A move on the screen has the child's old and new positions, and they're more than the tolerance
@@ -110,9 +112,9 @@ as this program. If one of these fails, the command panics and exits with 101.
   test allows several pixels of rounding for each child on the line.
 - Decoding a kit, its defaults and refusals, and which child holds which row. `measure`'s whole
   output is compared with what generated kits mean (src/drawn_kits.tests).
-- That every shift gets its note, that notes of other changes are right, collecting them over the
-  screen widths, and writing them. `compare`'s whole output and its exit code are compared with a
-  plain model's on the same kits (src/model_notes.tests).
+- That every shift gets its note, that the other notes are right, that only widths with a shift are
+  listed, and collecting and writing the notes. `compare`'s whole output and its exit code are
+  compared with a plain model's on the same kits (src/model_notes.tests).
 - The command line's defaults and errors.
 - The Python module, including the spacing lookup.
 - That what the built program prints keeps the rules on large kits (test/large_kits.py).

@@ -168,11 +168,7 @@ pub fn Snapshot.shifts(self, tolerance: Pixels) -> List<List<Change>> {
   claim result.size == @rows.size
 
   // Nobody is told that a layout doesn't shift when a child in it does, however deep that is.
-  claim if result.all(found => found.is_empty()) {
-    every row, measured in @after {
-      every child in 0..measured.places.size { @is_steady(row, child, tolerance) }
-    }
-  }
+  claim if result.all(found => found.is_empty()) { @is_all_steady(tolerance) }
 
   // What moves as a whole is noted once.
   claim every row, found in result {
@@ -248,6 +244,12 @@ pub fn Snapshot.shifts(self, tolerance: Pixels) -> List<List<Change>> {
   }
 
   found
+}
+
+pub spec fn Snapshot.is_all_steady(self, tolerance: Int) -> Bool {
+  every row, measured in @after {
+    every child in 0..measured.places.size { @is_steady(row, child, tolerance) }
+  }
 }
 
 // Whether a child keeps its line, and its width and its position on the screen are within the

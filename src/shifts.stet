@@ -26,21 +26,47 @@ pub data Comparison {
 pub data Sweep { from: Pixels, to: Pixels, tolerance: Pixels }
 
 pub fn compare(layout: Layout, old_kit: OldKit, sweep: Sweep) -> Comparison {
+  // Rule 10 of NOTES.md, for the measurements that the old module returned.
+  claim if succeeds {
+    every width in sweep.from..=sweep.to {
+      result.screen_widths.has(width)
+        or any OldKit.measure(_, name, asked) returned before {
+          name == layout.name
+            and asked == width
+            and Snapshot { rows: layout.rows, before, after: layout.measure(width) }.is_all_steady(
+              sweep.tolerance
+            )
+        }
+    }
+  }
+
   var screen_widths = WidthSet()
   var by_row = layout.rows.map(_ => Map<(Quantity, Bool), Shift>())
   paths = layout.rows.map(nested => nested.path)
 
   for screen_width in sweep.from..=sweep.to {
+    invariant every width in sweep.from..screen_width {
+      screen_widths.has(width)
+        or any OldKit.measure(_, name, asked) returned before {
+          name == layout.name
+            and asked == width
+            and Snapshot { rows: layout.rows, before, after: layout.measure(width) }.is_all_steady(
+              sweep.tolerance
+            )
+        }
+    }
+
     before = old_kit.measure(layout.name, screen_width)
     if before.map(row => row.path) != paths { panic("the old module found different rows") }
 
     after = layout.measure(screen_width)
-    for index, found in Snapshot { rows: layout.rows, before, after }.shifts(sweep.tolerance) {
-      for change in found {
+    found = Snapshot { rows: layout.rows, before, after }.shifts(sweep.tolerance)
+    if not found.all(row => row.is_empty()) { screen_widths.add(screen_width) }
+    for index, row in found {
+      for change in row {
         first = Shift { screen_widths: WidthSet(), largest: change, largest_at: screen_width }
         by_row[index].get_or_insert((change.quantity, change.is_increase()), first)
           .add(change, screen_width)
-        screen_widths.add(screen_width)
       }
     }
   }
