@@ -384,6 +384,28 @@ test "both commands go from 320 to 1920 unless they're told otherwise" with scen
   })
 }
 
+test "rounding in a nested layout with no limits isn't a shift by default" with scenarios {
+  kit = `
+    {"layouts": {"page": {"children": [
+      {"name": "side", "grow": 2},
+      {"name": "main", "grow": 5, "row": {"children": [
+        {"name": "photo"}, {"name": "text", "grow": 3}, {"name": "links"}]}},
+      {"name": "ads", "grow": 2}]}}}
+    `
+  expected = """
+    # Width changes
+
+    Screen widths 320 to 1920 px, with a tolerance of 2 px.
+
+    - Layout `page` doesn't shift.
+
+    """
+  with_tool(() => {
+    write_file("kit", kit)
+    expect run_command("compare kit") == CommandResult { stdout: expected }
+  })
+}
+
 test "a layout's own rows have their own heading" with scenarios {
   with_tool(() => {
     expect run_command("compare example").stdout.contains("## Layout `bakery`\n\n### In `bakery`\n")
