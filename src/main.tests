@@ -406,6 +406,31 @@ test "rounding in a nested layout with no limits isn't a shift by default" with 
   })
 }
 
+type Grow = Int where 1 <= it <= 9
+
+// A row whose children have only these weights, and then these further fields.
+fn stretchy_row(weights: [Grow?], fields: Str) -> Text {
+  var children = List<Text>()
+  for index, weight in weights {
+    if weight is some(grow) {
+      children.push("\{\"name\": \"{index}\", \"grow\": {grow}{fields}}")
+    }
+  }
+
+  "\{\"children\": [{children.join(", ")}]}"
+}
+
+test "by default, rounding alone never shifts a layout that's two rows deep" (
+  outer: [Grow?; 5],
+  inner: [Grow?; 5],
+) with scenarios {
+  page = stretchy_row(outer, ", \"row\": {stretchy_row(inner, "")}")
+  with_tool(() => {
+    write_file("kit", `{"layouts": {"page": ` + page + "}}")
+    expect run_command("compare kit --to 420").stdout.lines()[4] == "- Layout `page` doesn't shift."
+  })
+}
+
 test "a layout's own rows have their own heading" with scenarios {
   with_tool(() => {
     expect run_command("compare example").stdout.contains("## Layout `bakery`\n\n### In `bakery`\n")
