@@ -8,9 +8,6 @@
 - **When does a row wrap?** Only when its children can't shrink enough to fit, which changes the
   fewest layouts. So children with a `basis` and no `min` shrink to nothing before they wrap. CSS
   flexbox wraps before it shrinks.
-- **How small a change is a shift?** One of more than a pixel, unless `--tolerance` says otherwise.
-  The old widths have fractions, so rounding alone changes nearly every one by a little. In a nested
-  row that can add up to just over a pixel, which is then noted as a shift.
 - **Should a kit's size be limited?** Only its depth is. Every use is expanded in memory, so 20
   components that each use the next one twice take 2 GB, and each further one doubles that. A limit
   on the number of rows would refuse such a kit, along with any real one that's larger.

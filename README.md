@@ -22,14 +22,14 @@ each component by itself. They exit with 2 if the command line or the kit is wro
 **compare** prints change notes in Markdown, and exits with 1 if anything shifts. They say where each
 layout shifts, and then what changes, grouped by component. Here are a few of the lines:
 
-    - Layout `clinic` shifts at 320–389, 717–1920.
+    - Layout `clinic` shifts at 320–387, 721–1920.
 
     ## Component `toolbar`
 
     ### In `clinic/header`
 
     - `account` wraps to a later line at 320–331 (most at 320: line 2).
-    - `account` moves right at 717–1920 (most at 1200: 982 → 1104 px).
+    - `account` moves right at 721–1920 (most at 1200: 982 → 1104 px).
 
 A child's position on the screen is its own `x` plus that of every child that holds it, so moves
 that are each within the tolerance can add up to a shift:
@@ -38,6 +38,10 @@ that are each within the tolerance can add up to a shift:
 
 Something that moves as a whole is noted once. So this note leaves out the screen widths at which
 the child, or one that holds it, is already noted as wrapping or moving.
+
+A change is a shift if it's more than `--tolerance`, which is 2 px by default. The old widths have
+fractions and the new ones don't, and there's no other allowance for that. Rounding can add up in
+deeply nested rows, and so pass a small tolerance.
 
 **measure** prints the new measurements as CSV, with a record for each child at each screen width.
 `spare` and `overflow` are for the child's whole line, and `x` is from the left edge of its row.

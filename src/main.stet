@@ -22,7 +22,7 @@ type Command =
   | measure(kit: cli.File)           // print the new measurements for each screen width, as CSV
 
 data Compare {
-  tolerance: Pixels = 1,  // ignore changes of up to this many pixels
+  tolerance: Pixels = 2,  // ignore changes of up to this many pixels
 }
 
 Options is cli.Cli { command as "COMMAND" }

@@ -140,7 +140,7 @@ test "compare groups its notes by component, wherever that's used" with scenario
 
     """
   with_tool(() => {
-    expect run_command("compare small --from 100 --to 150")
+    expect run_command("compare small --from 100 --to 150 --tolerance 1")
       == CommandResult { exit_code: 1, stdout: expected }
   })
 }
@@ -380,7 +380,7 @@ test "both commands go from 320 to 1920 unless they're told otherwise" with scen
     for width in 320..=1920 { expected.add("{width},page,{width},0,1,0,0,a,0,{width}\n") }
     expect run_command("measure one") == CommandResult { stdout: expected }
     expect run_command("compare one").stdout.lines()[2]
-      == "Screen widths 320 to 1920 px, with a tolerance of 1 px."
+      == "Screen widths 320 to 1920 px, with a tolerance of 2 px."
   })
 }
 
