@@ -468,3 +468,60 @@ test "compare exits with 2, and prints no notes, if the old module fails" with s
     expect result.stderr.starts_with("widths: the old module failed: RecursionError")
   })
 }
+
+// A row with a child for each of `used`, and then `plain` more that hold nothing.
+fn row_using(used: [Str], plain: Int = 0) -> Text {
+  children = List.filled_by(used.size + plain, index => {
+    field: Text = if used.get(index) is some(name) { ", \"use\": \"{name}\"" } else { "" }
+    "\{\"name\": \"n{index}\"{field}}"
+  })
+
+  "\{\"children\": [{children.join(", ")}]}"
+}
+
+// The components have 9, 100, 909 and 9,100 children, and the layouts 81,909 and 7,966 + `plain`.
+fn large_kit(plain: Int) -> Text {
+  components: List<Text> = [
+    `"a": ` + row_using([], 9),
+    `"b": ` + row_using(["a"; 10]),
+    `"c": ` + row_using(["b"; 9]),
+    `"d": ` + row_using(["c"; 10]),
+  ]
+  rest = row_using(List.filled(8, "c") + List.filled(6, "b") + List.filled(8, "a"), plain)
+  layouts = `"big": ` + row_using(["d"; 9]) + `, "rest": ` + rest
+  "\{\"components\": \{{components.join(", ")}}, \"layouts\": \{{layouts}}}"
+}
+
+const too_large = CommandResult {
+  exit_code: 2,
+  stderr: "widths: the kit has more than 100000 children\n",
+}
+
+test "a kit may have 100,000 children" with scenarios {
+  set_time_limit(120s)
+  expected = """
+    # Width changes
+
+    Screen widths 0 to 0 px, with a tolerance of 2 px.
+
+    - Component `a` doesn't shift.
+    - Component `b` doesn't shift.
+    - Component `c` doesn't shift.
+    - Component `d` doesn't shift.
+    - Layout `big` doesn't shift.
+    - Layout `rest` doesn't shift.
+
+    """
+  with_tool(() => {
+    write_file("kit", large_kit(plain: 7))
+    expect run_command("compare kit --from 0 --to 0") == CommandResult { stdout: expected }
+  })
+}
+
+test "both commands refuse a kit with 100,001 children" with scenarios {
+  command = each("compare", "measure")
+  with_tool(() => {
+    write_file("kit", large_kit(plain: 8))
+    expect run_command("{command} kit --from 0 --to 0") == too_large
+  })
+}
