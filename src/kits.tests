@@ -110,3 +110,64 @@ test "rows may be 1,000 deep and no deeper, however uses join them" (
       == if depth == 1000 { "accepted" } else { "0: its rows are nested more than 1000 deep" }
   }
 }
+
+type Step = Int where 1 <= it <= 3
+type WrittenRows = Int where 0 <= it <= 2
+
+// A child with some written rows inside it, the last of which may use the component that's `step`
+// further on. Using only later ones rules out a component that's inside itself.
+data Branch { written: WrittenRows, step: Step? }
+
+data Family { components: [[Branch?; 4]; 4] }
+
+fn Family.used(self, by_index: Int, branch: Branch) -> Int? {
+  index = by_index + try branch.step
+  if index < @components.size { index } else { none }
+}
+
+fn Family.count(self, index: Int) -> Int {
+  var count = 0
+  for branch in @components[index].filter_map(slot => slot) {
+    count += 1 + branch.written
+    if @used(index, branch) is some(used) { count += @count(used) }
+  }
+
+  count
+}
+
+// A row with a child for each of these lists of further fields.
+fn row_of(fields: [Text]) -> Text {
+  children = List.filled_by(fields.size, index => "\{\"name\": \"{index}\"{fields[index]}}")
+  "\{\"children\": [{children.join(", ")}]}"
+}
+
+fn use_of(name: Str) -> Text { ", \"use\": \"{name}\"" }
+
+fn Family.row(self, index: Int) -> Text {
+  row_of(@components[index].filter_map(slot => slot).map(branch => {
+    var fields: Text = if @used(index, branch) is some(used) { use_of("{used}") } else { "" }
+    for _ in 0..branch.written { fields = ", \"row\": {row_of([fields])}" }
+    fields
+  }))
+}
+
+test "a kit is refused exactly if it has more than 100,000 children, however uses join them" (
+  family: Family,
+  is_first_a_layout: Bool,
+  is_innermost_first: Bool,
+) {
+  set_time_limit(120s)
+  var components = List.filled_by(4, index => "\"{index}\": {family.row(index)}")
+  var layouts: List<Text> = if is_first_a_layout { [components.remove(0)] } else { [] }
+  components.push("\"filler\": {row_of(List.filled(299, ""))}")
+  if is_innermost_first { components.reverse() }
+
+  for total in [100_000, 100_001] {
+    missing = total - 299 - List.filled_by(4, index => family.count(index)).sum()
+    rest =
+      row_of(List.filled(missing / 300, use_of("filler")) + List.filled(missing % 300, Text("")))
+    all_layouts = (layouts + ["\"rest\": {rest}"]).join(", ")
+    expect refusal("\{\"components\": \{{components.join(", ")}}, \"layouts\": \{{all_layouts}}}")
+      == if total == 100_000 { "accepted" } else { "the kit has more than 100000 children" }
+  }
+}
