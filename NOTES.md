@@ -8,9 +8,6 @@
 - **When does a row wrap?** Only when its children can't shrink enough to fit, which changes the
   fewest layouts. So children with a `basis` and no `min` shrink to nothing before they wrap. CSS
   flexbox wraps before it shrinks.
-- **Should a kit's size be limited?** Only its depth is. Every use is expanded in memory, so 20
-  components that each use the next one twice take 2 GB, and each further one doubles that. A limit
-  on the number of rows would refuse such a kit, along with any real one that's larger.
 
 ## Rules that must always hold
 1. On every line, the children, the gaps and the reported spare room or overflow account for the
@@ -31,6 +28,7 @@
     however deep it is.
 11. A move on the screen is never noted at a width where that child, or one that holds it, has
     another note of moving or wrapping.
+12. A kit is refused for its size only if it has more than 100,000 children.
 
 ## Other rules
 - Siblings are identically configured if their `min`, `basis`, `max`, `grow` and `shrink` are the
@@ -57,3 +55,5 @@
   one, and nor can a component and a layout.
 - A kit is refused if its rows are written more than 128 deep, or if uses nest them more than 1,000
   deep. `compare` gives up a few levels sooner, where the old module does.
+- Refusing a kit for its size takes little time and memory, however large the count would be. A kit
+  that also has another fault may be refused for either.

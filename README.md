@@ -67,6 +67,10 @@ at 16 px to the rem) or to other names. `components` and the customers' `layouts
 | `grow`, `shrink` | its whole-number weight in sharing extra or missing room | 1 |
 | `row` or `use` | a row to put inside it, or the name of a component | neither |
 
+A kit may have at most 100,000 children. That counts those of every component and every layout, at
+every depth, with a used component's children counted again at each use. Both commands refuse a
+larger kit, and exit with 2.
+
 ## What's proved
 For every row at every width, whenever the calculation returns (`Row.lay_out`, in src/rows.stet):
 - On each line, children + gaps + spare room − overflow is exactly the row's width.

@@ -9,6 +9,9 @@ import ./sharing { Pixels, Weight, max_number }
 // This is Python's limit on recursion, so the old module has never measured anything deeper.
 const max_row_depth = 1000
 
+// This is for the whole kit, with a component's children counted again at each use.
+const max_children = 100_000
+
 // `layouts` has each component on its own, and then the customers' layouts.
 pub data Kit { layouts: List<Layout>, old_kit: OldKit }
 
@@ -43,6 +46,10 @@ ChildJson is Json {
 }
 
 fn invalid(path: Str, reason: Str) -> InvalidKit { InvalidKit { reason: "{path}: {reason}" } }
+
+fn too_deep(name: Str) -> InvalidKit {
+  invalid(name, "its rows are nested more than {max_row_depth} deep")
+}
 
 // Paths join names with slashes, and the change notes put them in backticks.
 fn check_name(name: Str, within_path: Str) {
@@ -135,9 +142,61 @@ fn RowJson.resolve(self, old_kit: OldKit, position: Position) -> NestedRow {
   }
 }
 
+type ChildCount = Int where 0 <= it <= max_children
+
+data TooManyChildren {}
+
+// Counts without expanding any use, so its time and memory depend only on the size of the file.
+fn KitJson.check_size(self) {
+  var total: ChildCount = 0, counted = Map<Text, ChildCount>()
+  for name, _ in @components {
+    count = @count_component(name, edit counted) catch TooDeep(_) { fail too_deep(name) }
+    total = ChildCount.of(total + count) else fail TooManyChildren {}
+  }
+
+  for name, row in @layouts {
+    count = @count_row(row, edit counted) catch TooDeep(_) { fail too_deep(name) }
+    total = ChildCount.of(total + count) else fail TooManyChildren {}
+  }
+}
+
+// A use of a missing component, or of one inside itself, counts for nothing here. `flatten` refuses
+// the kit when it gets that far, with a better reason than its size.
+fn KitJson.count_component(self, name: Str, edit counted: Map<Text, ChildCount>) -> ChildCount {
+  if counted.get(name) is some(known) { return known }
+  component = @components.get(name) else return 0
+  counted[name] = 0
+  count = @count_row(component, edit counted)
+  counted[name] = count
+  count
+}
+
+fn KitJson.count_row(self, row: RowJson, edit counted: Map<Text, ChildCount>) -> ChildCount {
+  max_depth max_row_depth
+
+  var count: ChildCount = 0
+  for child in row.children {
+    inside: ChildCount = if child.component is some(name) {
+      @count_component(name, edit counted)
+    } else if child.row is some(inner) {
+      @count_row(inner, edit counted)
+    } else {
+      0
+    }
+
+    count = ChildCount.of(count + 1 + inside) else fail TooManyChildren {}
+  }
+
+  count
+}
+
 pub fn parse(source: [u8]) -> Kit {
   file = json.decode_strict<KitJson>(source) catch e {
     fail InvalidKit { reason: e.public_message() }
+  }
+
+  file.check_size() catch TooManyChildren(_) {
+    fail InvalidKit { reason: "the kit has more than {max_children} children" }
   }
 
   old_kit = OldKit.open(source) catch e { fail invalid("the old module can't read it", e.message) }
@@ -158,9 +217,7 @@ fn KitJson.layout(self, old_kit: OldKit, name: Str, row: RowJson) -> Layout {
 
   var nested = List<NestedRow>()
   outermost = Position { path: name, owners: [name], parent: none }
-  @flatten(old_kit, row, outermost, edit nested) catch TooDeep(_) {
-    fail invalid(name, "its rows are nested more than {max_row_depth} deep")
-  }
+  @flatten(old_kit, row, outermost, edit nested) catch TooDeep(_) { fail too_deep(name) }
 
   Layout { name, is_component, rows: nested }
 }

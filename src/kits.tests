@@ -171,3 +171,29 @@ test "a kit is refused exactly if it has more than 100,000 children, however use
       == if total == 100_000 { "accepted" } else { "the kit has more than 100000 children" }
   }
 }
+
+// Components 1 to `count`, each using the next twice. The last has children with these fields.
+fn doubling_kit(count: Int, last: [Text]) -> Text {
+  components = List.filled_by(count, index => {
+    row = if index + 1 < count {
+      row_of(List.filled(2, use_of("{index + 2}")))
+    } else {
+      row_of(last)
+    }
+
+    "\"{index + 1}\": {row}"
+  })
+
+  "\{\"components\": \{{components.join(", ")}}}"
+}
+
+test "a small file with a vast count is refused, even with another fault at the bottom" {
+  last: Text = each("", use_of("absent"), use_of("1"))
+  expect refusal(doubling_kit(each(20, 70, 1000), ["", last]))
+    == "the kit has more than 100000 children"
+}
+
+test "a small kit whose uses go round in a circle is refused for that, and not for its size" {
+  expect refusal(doubling_kit(3, List.filled(200, use_of("1"))))
+    == "1/0/0/0: 1 is used inside itself"
+}

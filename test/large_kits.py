@@ -1,5 +1,8 @@
 #!/usr/bin/env python3
-"""Runs the built program on large kits, and checks rules 1 to 7 of NOTES.md on what it prints."""
+"""Runs the built program on large kits, and checks rules 1 to 7 of NOTES.md on what it prints.
+
+It also checks that a kit with too many children is refused quickly.
+"""
 import collections
 import csv
 import json
@@ -26,9 +29,9 @@ def random_row(depth, count):
     return {"gap": f"{rng.randrange(12)}px", "wrap": depth != 1, "children": children}
 
 
-def run(command, first, last):
+def run(command, first, last, timeout=None):
     arguments = [os.environ["PROGRAM"], command, "kit.json", "--from", str(first), "--to", str(last)]
-    return subprocess.run(arguments, capture_output=True, text=True)
+    return subprocess.run(arguments, capture_output=True, text=True, timeout=timeout)
 
 
 Sizing = collections.namedtuple("Sizing", "min basis max grow shrink")
@@ -121,3 +124,21 @@ huge = {"min": 0, "basis": LIMIT, "max": LIMIT, "grow": LIMIT, "shrink": LIMIT}
 for gap in (0, LIMIT):
     children = [{"name": str(index), **huge, "min": LIMIT // 2 if index == 0 else 0} for index in range(1000)]
     check({"gap": f"{gap}px", "children": children}, LIMIT - 2, LIMIT)
+
+
+def check_refused_cheaply(components):
+    with open("kit.json", "w") as file:
+        json.dump({"components": components}, file)
+    for command in ("compare", "measure"):
+        refused = run(command, 400, 400, timeout=20)
+        assert (refused.returncode, refused.stdout) == (2, ""), refused.stderr
+        assert "more than 100000 children" in refused.stderr, refused.stderr
+
+
+# Expanding even the first 100,000 children of the second kit would take 100 GB for their paths.
+for count, padding in [(20, ""), (500, "x" * 2000)]:
+    doubling = {
+        f"c{index}": {"children": [{"name": name + padding, "use": f"c{index + 1}"} for name in "ab"]}
+        for index in range(1, count)
+    }
+    check_refused_cheaply({**doubling, f"c{count}": {"children": [{"name": "a"}, {"name": "b"}]}})
