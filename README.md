@@ -98,6 +98,9 @@ For each row that's read from a kit (`RowJson.resolve`, in src/kits.stet):
   decoded for it.
 - The check on a child's limits refuses them only if they contradict each other.
 
+A kit is found too large only if it has more than 100,000 children (`KitJson.check_size`, in
+src/kits.stet).
+
 For a layout's comparison with the old module (`compare`, in src/shifts.stet):
 - At each screen width in the range that isn't listed as shifting, no child wraps, and no child's
   width or position on the screen changes by more than the tolerance, however deep it is.
@@ -123,6 +126,7 @@ as this program. If one of these fails, the command panics and exits with 101.
 - That every shift gets its note, that the other notes are right, that only widths with a shift are
   listed, and collecting and writing the notes. `compare`'s whole output and its exit code are
   compared with a plain model's on the same kits (src/model_notes.tests).
+- That every kit with more than 100,000 children is refused, and quickly.
 - The command line's defaults and errors.
 - The Python module, including the spacing lookup.
 - That what the built program prints keeps the rules on large kits (test/large_kits.py).

@@ -1,4 +1,6 @@
 // Reads a kit's JSON into layouts, with every spacing value and use of a component resolved.
+part kit_size_proofs
+
 import json { Json }
 import ./layouts { Layout, NestedRow, Parent }
 import ./legacy { OldKit }
@@ -148,14 +150,29 @@ data TooManyChildren {}
 
 // Counts without expanding any use, so its time and memory depend only on the size of the file.
 fn KitJson.check_size(self) {
+  // Rule 12 of NOTES.md.
+  spec rows = @components.values() + @layouts.values()
+  claim if fails TooManyChildren { @has_at_least(rows, 100_001) }
+
   var total: ChildCount = 0, counted = Map<Text, ChildCount>()
-  for name, _ in @components {
+  proof has_at_least_at(self, rows[..0], 0, Depth { levels: 0 })
+  for at, name in @components.keys() {
+    invariant @never_overcounts(counted) and @has_at_least(rows[..at], total)
+
+    proof add_row(self, rows, at, total, 100_001)
+
     count = @count_component(name, edit counted) catch TooDeep(_) { fail too_deep(name) }
+    proof add_row(self, rows, at, total, count)
     total = ChildCount.of(total + count) else fail TooManyChildren {}
   }
 
-  for name, row in @layouts {
-    count = @count_row(row, edit counted) catch TooDeep(_) { fail too_deep(name) }
+  for at, name in @layouts.keys() {
+    invariant @never_overcounts(counted) and @has_at_least(rows[..@components.size + at], total)
+
+    proof add_row(self, rows, @components.size + at, total, 100_001)
+
+    count = @count_row(@layouts[name], edit counted) catch TooDeep(_) { fail too_deep(name) }
+    proof add_row(self, rows, @components.size + at, total, count)
     total = ChildCount.of(total + count) else fail TooManyChildren {}
   }
 }
@@ -163,6 +180,14 @@ fn KitJson.check_size(self) {
 // A use of a missing component, or of one inside itself, counts for nothing here. `flatten` refuses
 // the kit when it gets that far, with a better reason than its size.
 fn KitJson.count_component(self, name: Str, edit counted: Map<Text, ChildCount>) -> ChildCount {
+  proved require @never_overcounts(counted)
+  claim if succeeds {
+    @reaches(@children_of(name), result) and @never_overcounts(counted)
+  }
+
+  claim if fails TooManyChildren { @reaches(@children_of(name), 100_001) }
+
+  proof reaches_at(self, @children_of(name), 0, Depth { levels: 0 })
   if counted.get(name) is some(known) { return known }
   component = @components.get(name) else return 0
   counted[name] = 0
@@ -173,9 +198,21 @@ fn KitJson.count_component(self, name: Str, edit counted: Map<Text, ChildCount>)
 
 fn KitJson.count_row(self, row: RowJson, edit counted: Map<Text, ChildCount>) -> ChildCount {
   max_depth max_row_depth
+  proved require @never_overcounts(counted)
+  claim if succeeds {
+    @reaches(row.children, result) and @never_overcounts(counted)
+  }
+
+  claim if fails TooManyChildren { @reaches(row.children, 100_001) }
 
   var count: ChildCount = 0
-  for child in row.children {
+  proof reaches_at(self, row.children[..0], 0, Depth { levels: 0 })
+  for at, child in row.children {
+    invariant @reaches(row.children[..at], count) and @never_overcounts(counted)
+
+    proof add_child(self, row.children, at, count, 100_001)
+    proof reaches_at(self, @inside(child), 0, Depth { levels: 0 })
+
     inside: ChildCount = if child.component is some(name) {
       @count_component(name, edit counted)
     } else if child.row is some(inner) {
@@ -184,6 +221,7 @@ fn KitJson.count_row(self, row: RowJson, edit counted: Map<Text, ChildCount>) ->
       0
     }
 
+    proof add_child(self, row.children, at, count, inside)
     count = ChildCount.of(count + 1 + inside) else fail TooManyChildren {}
   }
 
