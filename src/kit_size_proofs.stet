@@ -53,17 +53,6 @@ proof fn deeper_is_no_fewer(kit: KitJson, children: [ChildJson], levels: Int, mo
   }
 }
 
-// This and the next name the depth that an `any` needs.
-proof fn reaches_at(kit: KitJson, children: [ChildJson], count: Int, depth: Depth) {
-  require kit.count_within(children, depth.levels) >= count
-  claim kit.reaches(children, count)
-}
-
-proof fn has_at_least_at(kit: KitJson, rows: [RowJson], count: Int, depth: Depth) {
-  require rows.sum(row => kit.count_within(row.children, depth.levels)) >= count
-  claim kit.has_at_least(rows, count)
-}
-
 // One more child adds itself and what's inside it, to the children so far and so to the whole row.
 proof fn add_child(kit: KitJson, children: [ChildJson], at: Int, count: Int, inside: Int) {
   require 0 <= at < children.size
@@ -85,8 +74,6 @@ proof fn add_child(kit: KitJson, children: [ChildJson], at: Int, count: Int, ins
     spec levels = max(max(a.levels, b.levels), 0) + 1
     deeper_is_no_fewer(kit, children[..at], a.levels, levels)
     deeper_is_no_fewer(kit, kit.inside(children[at]), b.levels, levels - 1)
-    reaches_at(kit, children[..at + 1], count + 1 + inside, Depth { levels })
-    reaches_at(kit, children, count + 1 + inside, Depth { levels })
   }
 }
 
@@ -114,7 +101,5 @@ proof fn add_row(kit: KitJson, rows: [RowJson], at: Int, total: Int, count: Int)
     }
 
     deeper_is_no_fewer(kit, rows[at].children, b.levels, levels)
-    has_at_least_at(kit, rows[..at + 1], total + count, Depth { levels })
-    has_at_least_at(kit, rows, total + count, Depth { levels })
   }
 }

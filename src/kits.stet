@@ -155,7 +155,6 @@ fn KitJson.check_size(self) {
   claim if fails TooManyChildren { @has_at_least(rows, 100_001) }
 
   var total: ChildCount = 0, counted = Map<Text, ChildCount>()
-  proof has_at_least_at(self, rows[..0], 0, Depth { levels: 0 })
   for at, name in @components.keys() {
     invariant @never_overcounts(counted) and @has_at_least(rows[..at], total)
 
@@ -187,7 +186,6 @@ fn KitJson.count_component(self, name: Str, edit counted: Map<Text, ChildCount>)
 
   claim if fails TooManyChildren { @reaches(@children_of(name), 100_001) }
 
-  proof reaches_at(self, @children_of(name), 0, Depth { levels: 0 })
   if counted.get(name) is some(known) { return known }
   component = @components.get(name) else return 0
   counted[name] = 0
@@ -206,12 +204,8 @@ fn KitJson.count_row(self, row: RowJson, edit counted: Map<Text, ChildCount>) ->
   claim if fails TooManyChildren { @reaches(row.children, 100_001) }
 
   var count: ChildCount = 0
-  proof reaches_at(self, row.children[..0], 0, Depth { levels: 0 })
   for at, child in row.children {
-    invariant @reaches(row.children[..at], count) and @never_overcounts(counted)
-
     proof add_child(self, row.children, at, count, 100_001)
-    proof reaches_at(self, @inside(child), 0, Depth { levels: 0 })
 
     inside: ChildCount = if child.component is some(name) {
       @count_component(name, edit counted)

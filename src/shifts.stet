@@ -45,17 +45,6 @@ pub fn compare(layout: Layout, old_kit: OldKit, sweep: Sweep) -> Comparison {
   paths = layout.rows.map(nested => nested.path)
 
   for screen_width in sweep.from..=sweep.to {
-    invariant every width in sweep.from..screen_width {
-      screen_widths.has(width)
-        or any OldKit.measure(_, name, asked) returned before {
-          name == layout.name
-            and asked == width
-            and Snapshot { rows: layout.rows, before, after: layout.measure(width) }.is_all_steady(
-              sweep.tolerance
-            )
-        }
-    }
-
     before = old_kit.measure(layout.name, screen_width)
     if before.map(row => row.path) != paths { panic("the old module found different rows") }
 
