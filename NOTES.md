@@ -1,13 +1,7 @@
 # Notes
 
 ## Open questions
-- **Does "in one row" still hold after the row wraps?** It's taken to, since that satisfies both
-  readings. So a card that's alone on the last line keeps the width of the cards above it, and the
-  rest of its line is reported as spare room. In CSS flexbox, it would stretch. This also ties
-  unrelated children that both have the defaults: if one is squeezed to 0 px, so is the other.
-- **When does a row wrap?** Only when its children can't shrink enough to fit, which changes the
-  fewest layouts. So children with a `basis` and no `min` shrink to nothing before they wrap. CSS
-  flexbox wraps before it shrinks.
+None.
 
 ## Rules that must always hold
 1. On every line, the children, the gaps and the reported spare room or overflow account for the
@@ -32,9 +26,13 @@
 
 ## Other rules
 - Siblings are identically configured if their `min`, `basis`, `max`, `grow` and `shrink` are the
-  same, whatever is inside them. Across lines, they take the width that the tightest line gives them.
+  same, whatever is inside them. They match across wrapped lines, and take the width that the
+  tightest line gives them. So a card that's alone on the last line keeps the width of those above
+  it, and the rest of its line is spare room.
 - That width is in whole pixels, and the other children on a line make up for its rounding. So one
   that's beside many identical siblings can get several pixels narrower as the screen gets wider.
+- A row wraps only when its children can't shrink to fit. So unlike in CSS, children with a `basis`
+  and no `min` shrink to nothing before they wrap.
 - Missing room is shared by `shrink` alone. Unlike in CSS, it isn't scaled by `basis`.
 - Children start at the left, so spare room and overflow are at the right. Odd pixels are spread
   along the line.
@@ -45,6 +43,7 @@
 - A move on the screen is noted under the child's own row, after its other notes. If it goes both
   ways, the direction that starts at the narrower screen comes first. Of equally large moves on the
   screen, "most at" gives the one on the narrowest screen.
+- For other notes, floating-point error can decide which of two equal changes "most at" gives.
 - Wrapping is a shift whatever the tolerance. The notes give a wrapped row's largest spare room and
   largest overflow on any line.
 - Lengths and weights go from 0 to 1,000,000,000, so that totals can't overflow.
@@ -53,6 +52,8 @@
   looked up.
 - A name can't be blank, or have a slash, a backtick or a control character. Siblings can't share
   one, and nor can a component and a layout.
+- Names go into the CSV unchanged, apart from its quoting, even one such as `=1+1` that a spreadsheet
+  would evaluate.
 - A kit is refused if its rows are written more than 128 deep, or if uses nest them more than 1,000
   deep. `compare` gives up a few levels sooner, where the old module does.
 - Refusing a kit for its size takes little time and memory, however large the count would be. A kit

@@ -67,6 +67,11 @@ at 16 px to the rem) or to other names. `components` and the customers' `layouts
 | `grow`, `shrink` | its whole-number weight in sharing extra or missing room | 1 |
 | `row` or `use` | a row to put inside it, or the name of a component | neither |
 
+Siblings with the same `min`, `max`, `basis`, `grow` and `shrink` match to within a pixel, even on
+different lines and whatever is inside them. **A child with no `min` can get 0 px that way,** on a
+line with room to spare, if such a sibling is squeezed on another line. Give it a `min` to prevent
+that.
+
 A kit may have at most 100,000 children. That counts those of every component and every layout, at
 every depth, with a used component's children counted again at each use. Both commands refuse a
 larger kit, and exit with 2.

@@ -45,6 +45,20 @@ test "measure reports an empty row's spare room, and quotes a comma" with scenar
   })
 }
 
+test "a child with no min can get 0 px from its twin, and a name is printed unchanged"
+    with scenarios {
+  kit = `
+    {"layouts": {"page": {"children": [
+      {"name": "a"}, {"name": "b", "min": 100}, {"name": "c", "min": 30, "max": 30},
+      {"name": "=1+1"}]}}}
+    `
+  with_tool(() => {
+    write_file("kit", kit)
+    expect run_command("measure kit --from 100 --to 100").stdout.lines().last()
+      == "100,page,100,0,2,70,0,=1+1,30,0"
+  })
+}
+
 test "each printed line accounts for its row's width" with scenarios {
   with_tool(() => {
     printed = run_command("measure example --from 100 --to 800").stdout
