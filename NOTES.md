@@ -4,6 +4,8 @@
 None.
 
 ## Rules that must always hold
+Rules 1 to 7 are about the values in force, and the children that aren't hidden.
+
 1. On every line, the children, the gaps and the reported spare room or overflow account for the
    parent's width exactly.
 2. No child goes below its minimum or above its maximum.
@@ -23,6 +25,12 @@ None.
 11. A move on the screen is never noted at a width where that child, or one that holds it, has
     another note of moving or wrapping.
 12. A kit is refused for its size only if it has more than 100,000 children.
+13. At every width, a row is measured exactly as if it had been written with the values in force and
+    without its hidden children.
+14. A kit that's accepted never has contradictory limits in force, at any width.
+15. `compare` always compares a child with its own old measurements, and never says that a layout
+    doesn't shift at a width where a child in it is hidden.
+16. Where a child is hidden, nothing else is noted about it, or about any row or child inside it.
 
 ## Other rules
 - Siblings are identically configured if their `min`, `basis`, `max`, `grow` and `shrink` are the
@@ -50,6 +58,12 @@ None.
 - A kit is refused if it has an unknown or null field, a `basis` outside its limits, a gap that
   doesn't resolve, or a component that's used inside itself. A spacing name that no row uses isn't
   looked up.
+- No screen or row is wider than 1,000,000,000 px, so limits in force are checked from 0 to that,
+  even at widths that their row never gets. If several children have contradictions, the refusal
+  names the first that's read, with its own narrowest width.
+- A breakpoint may set nothing, and `at` may be empty. A breakpoint's gap has to resolve even if
+  later ones always override it.
+- The notes always give screen widths, even for a child that's hidden by its row's width.
 - A name can't be blank, or have a slash, a backtick or a control character. Siblings can't share
   one, and nor can a component and a layout.
 - Names go into the CSV unchanged, apart from its quoting, even one such as `=1+1` that a spreadsheet
