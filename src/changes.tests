@@ -1,4 +1,4 @@
-import ./rows { Row }
+import ./breakpoints { ResponsiveRow }
 
 // The shifts in rows that are one inside another, each with one child that has this old `x` and
 // this new place.
@@ -6,12 +6,18 @@ fn shifts_in_chain(chain: [(F64, Place)], tolerance: Pixels) -> List<List<Change
   var rows = List<NestedRow>()
   for index in 0..chain.size {
     parent: Parent? = if index > 0 { Parent { row: index - 1, child: 0 } } else { none }
-    rows.push(NestedRow { path: "", owner: "", parent, child_names: [], row: Row { children: [] } })
+    rows.push(NestedRow {
+      path: "",
+      owner: "",
+      parent,
+      child_names: [],
+      row: ResponsiveRow { children: [] },
+    })
   }
 
   before =
     chain.map(((x, _)) => OldRow { path: "", boxes: [OldBox { x, width: 0.0 }], left_over: 0.0 })
-  after = chain.map(((_, place)) => MeasuredRow { width: 0, lines: [], places: [place] })
+  after = chain.map(((_, place)) => MeasuredRow { width: 0, gap: 0, lines: [], places: [place] })
   Snapshot { rows, before, after }.shifts(tolerance)
 }
 

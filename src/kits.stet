@@ -2,10 +2,10 @@
 part kit_size_proofs
 
 import json { Json }
+import ./breakpoints { GoesBy, ResponsiveRow, RowBreakpoint }
 import ./layouts { Layout, NestedRow, Parent }
 import ./legacy { OldKit }
 import ./lines { Sizing }
-import ./rows { Row }
 import ./sharing { Pixels, Weight, max_number }
 
 // This is Python's limit on recursion, so the old module has never measured anything deeper.
@@ -25,7 +25,16 @@ data KitJson {
   layouts: Map<Text, RowJson> = Map(),
 }
 
-data RowJson { gap: Text?, wrap: Bool = true, children: List<ChildJson> }
+data RowJson {
+  gap: Text?,
+  wrap: Bool = true,
+  goes_by: GoesBy = :screen,
+  at: List<RowBreakpointJson> = [],
+  children: List<ChildJson>,
+}
+
+data RowBreakpointJson { from: Pixels = 0, to: Pixels = max_number, gap: Text?, wrap: Bool? }
+  where from <= to, "from is above to"
 
 data ChildJson {
   name: Text,
@@ -40,7 +49,12 @@ data ChildJson {
 
 // The old module doesn't take a null for a missing field.
 KitJson is Json
-RowJson is Json { null_is_none = false }
+RowBreakpointJson is Json { null_is_none = false }
+
+RowJson is Json {
+  null_is_none = false
+  goes_by as "by"
+}
 
 ChildJson is Json {
   null_is_none = false
@@ -114,6 +128,11 @@ fn KitJson.flatten(
   }
 }
 
+fn resolve_gap(gap: Text?, old_kit: OldKit, path: Str) -> Pixels? {
+  value = try gap
+  old_kit.spacing(value, max_number) catch e { fail invalid(path, e.reason) }
+}
+
 fn RowJson.resolve(self, old_kit: OldKit, position: Position) -> NestedRow {
   claim if succeeds {
     result.row.wraps == @wrap
@@ -130,17 +149,20 @@ fn RowJson.resolve(self, old_kit: OldKit, position: Position) -> NestedRow {
     children.push(child.sizing("{path}/{child.name}"))
   }
 
-  gap: Pixels = match @gap {
-    some(value) => old_kit.spacing(value, max_number) catch e { fail invalid(path, e.reason) }
-    none => 0
-  }
+  gap = resolve_gap(@gap, old_kit, path) else 0
+  resolved = @at.map(written => RowBreakpoint {
+    from: written.from,
+    to: written.to,
+    gap: resolve_gap(written.gap, old_kit, path),
+    wraps: written.wrap,
+  })
 
   NestedRow {
     path,
     owner: owners[owners.size - 1],
     parent,
     child_names: names.keys(),
-    row: Row { children, gap, wraps: @wrap },
+    row: ResponsiveRow { children, gap, wraps: @wrap, goes_by: @goes_by, breakpoints: resolved },
   }
 }
 

@@ -15,9 +15,9 @@ test "uses, inner rows, spacing and defaults are resolved" {
   expect page[1].parent == Parent { row: 0, child: 1 }
     and page[2].parent == Parent { row: 1, child: 0 }
   expect page.map(nested => nested.row) == [
-    Row { children: [Sizing {}, Sizing {}], wraps: false },
-    Row { children: [Sizing { min: 5, basis: 5 }], gap: 8 },
-    Row { children: [], gap: 3 },
+    ResponsiveRow { children: [Sizing {}, Sizing {}], wraps: false },
+    ResponsiveRow { children: [Sizing { min: 5, basis: 5 }], gap: 8 },
+    ResponsiveRow { children: [], gap: 3 },
   ]
 }
 
@@ -61,6 +61,44 @@ test "a gap with more digits than Python will read is refused" {
   gap = each("9", "0.") + "0".repeat(5000) + "px"
   expect child_refusal(`{"name": "a", "row": {"gap": "` + gap + `", "children": []}}`)
     == "bar/a: a length has too many digits"
+}
+
+fn row_refusal(fields: Str) -> Text {
+  refusal(`{"layouts": {"page": {"children": [], ` + fields + "}}}")
+}
+
+test "a row's breakpoint is refused for a field that's unknown, null or out of range" {
+  field = each(
+    `"min": 1`,
+    `"hidden": true`,
+    `"by": "row"`,
+    `"from": null`,
+    `"to": null`,
+    `"gap": null`,
+    `"wrap": null`,
+    `"from": -1`,
+    `"to": 1.5`,
+    `"to": 1000000001`,
+  )
+  expect row_refusal(`"at": [{` + field + "}]").starts_with(`"layouts.page.at[0].`)
+}
+
+test "a row's breakpoints are a list, and each covers at least one width" {
+  expect row_refusal(each(`"at": []`, `"at": [{}]`, `"at": [{"from": 7, "to": 7}]`)) == "accepted"
+  expect row_refusal(each(`"at": null`, `"at": {}`)).starts_with(`"layouts.page.at"`)
+  expect row_refusal(`"at": [{"from": 8, "to": 7}]`) == `"layouts.page.at[0]": from is above to`
+}
+
+test "a breakpoint's gap has to resolve, even if it's always overridden" {
+  expect row_refusal(`"at": [{"gap": "xl"}, {"gap": "1px"}]`)
+    == `page: "xl" is neither a spacing name nor a length such as 8px or 0.5rem`
+}
+
+test "a row goes by the screen or by itself, and by nothing else" {
+  for value in [`"screen"`, `"row"`] { expect row_refusal(`"by": ` + value) == "accepted" }
+  for value in [`"Row"`, `"parent"`, "null", "1", `{"row": []}`, `{"row": null}`] {
+    expect row_refusal(`"by": ` + value).starts_with(`"layouts.page.by`)
+  }
 }
 
 test "names have to make paths that can be told apart" {

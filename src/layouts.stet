@@ -1,4 +1,5 @@
 // Measures nested rows at one screen width.
+import ./breakpoints { ResponsiveRow }
 import ./lines { Line, Sizing }
 import ./rows { Row }
 import ./sharing { Pixels }
@@ -11,7 +12,7 @@ pub data NestedRow {
   owner: Text,  // the component or the layout that defines it
   parent: Parent?,
   child_names: List<Text>,
-  row: Row,
+  row: ResponsiveRow,
 }
 
 // A customer's layout, or a component that has the whole screen to itself. Each row comes before
@@ -21,7 +22,7 @@ pub data Layout { name: Text, is_component: Bool, rows: List<NestedRow> }
 // Where a child is. Lines count from 0, and `x` is from the left edge of the row.
 pub data Place { line: Size, x: Int, width: Pixels }
 
-pub data MeasuredRow { width: Pixels, lines: List<Line>, places: List<Place> }
+pub data MeasuredRow { width: Pixels, gap: Pixels, lines: List<Line>, places: List<Place> }
 
 // The places with each line's number have that line's widths, and follow one another a gap apart.
 spec fn is_placed(places: [Place], fitted: [Line], gap: Int) -> Bool {
@@ -101,22 +102,24 @@ proof fn joined_lines_match(fitted: [Line]) {
 }
 
 fn measure_row(row: Row, width: Pixels) -> MeasuredRow {
-  claim result.width == width and result.lines == row.lay_out(width)
+  claim result.width == width and result.gap == row.gap and result.lines == row.lay_out(width)
   claim is_placed(result.places, result.lines, row.gap)
   claim keeps_limits_and_twins(result.places, row.children)
 
   fitted = row.lay_out(width)
   proof joined_lines_match(fitted)
-  MeasuredRow { width, places: place_children(fitted, row.gap), lines: fitted }
+  MeasuredRow { width, gap: row.gap, places: place_children(fitted, row.gap), lines: fitted }
 }
 
 // Returns the measurements of each of `rows`.
 pub fn Layout.measure(self, screen_width: Pixels) -> List<MeasuredRow> {
   claim result.size == @rows.size
-  claim every i, measured in result { measured.lines == @rows[i].row.lay_out(measured.width) }
-  claim every i, measured in result { is_placed(measured.places, measured.lines, @rows[i].row.gap) }
   claim every i, measured in result {
-    keeps_limits_and_twins(measured.places, @rows[i].row.children)
+    row = @rows[i].row.at(@rows[i].row.deciding_width(screen_width, measured.width))
+    measured.gap == row.gap
+      and measured.lines == row.lay_out(measured.width)
+      and is_placed(measured.places, measured.lines, row.gap)
+      and keeps_limits_and_twins(measured.places, row.children)
   }
 
   claim every i, measured in result {
@@ -132,7 +135,8 @@ pub fn Layout.measure(self, screen_width: Pixels) -> List<MeasuredRow> {
       none => screen_width
     }
 
-    measured.push(measure_row(nested.row, width))
+    row = nested.row.at(nested.row.deciding_width(screen_width, width))
+    measured.push(measure_row(row, width))
   }
 
   measured

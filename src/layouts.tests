@@ -1,10 +1,14 @@
-fn nested_in(parent: Parent?, row: Row) -> NestedRow {
+fn nested_in(parent: Parent?, row: ResponsiveRow) -> NestedRow {
   NestedRow { path: "", owner: "", parent, child_names: [], row }
 }
 
 test "an inner row gets the width of its child, whichever line that's on" {
-  outer = Row { children: [Sizing.fixed(80), Sizing { min: 100, basis: 100, max: 150 }], gap: 10 }
-  inner = Row { children: [Sizing {}, Sizing {}], gap: 4 }
+  outer = ResponsiveRow {
+    children: [Sizing.fixed(80), Sizing { min: 100, basis: 100, max: 150 }],
+    gap: 10,
+  }
+
+  inner = ResponsiveRow { children: [Sizing {}, Sizing {}], gap: 4 }
   layout = Layout {
     name: "page",
     is_component: false,

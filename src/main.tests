@@ -539,3 +539,44 @@ test "both commands refuse a kit with 100,001 children" with scenarios {
     expect run_command("{command} kit --from 0 --to 0") == too_large
   })
 }
+
+test "a row's breakpoints set its gap and its wrap, by the screen's width or its own"
+    with scenarios {
+  kit = `
+    {"layouts": {"page": {
+      "at": [{"gap": "10px", "wrap": false}, {"from": 101, "wrap": true}],
+      "children": [
+        {"name": "a", "min": 60},
+        {"name": "b", "min": 60,
+         "row": {"by": "row", "at": [{"to": 60, "gap": "0.25rem"}], "children": []}}]}}}
+    `
+  expected = """
+    screen_width,row,row_width,gap,line,spare,overflow,child,x,width
+    100,page,100,10,1,0,30,a,0,60
+    100,page,100,10,1,0,30,b,70,60
+    100,page/b,60,4,1,60,0,,,
+    101,page,101,10,1,0,0,a,0,101
+    101,page,101,10,2,0,0,b,0,101
+    101,page/b,101,0,1,101,0,,,
+
+    """
+  with_tool(() => {
+    write_file("kit", kit)
+    expect run_command("measure kit --from 100 --to 101") == CommandResult { stdout: expected }
+  })
+}
+
+test "both commands refuse a breakpoint whose from is above its to" with scenarios {
+  kit = `
+    {"layouts": {"page": {
+      "at": [{"from": 600, "to": 599, "gap": "8px"}], "children": [{"name": "main"}]}}}
+    `
+  command = each("compare", "measure")
+  with_tool(() => {
+    write_file("kit", kit)
+    expect run_command("{command} kit --from 400 --to 400") == CommandResult {
+      exit_code: 2,
+      stderr: "widths: \"layouts.page.at[0]\": from is above to\n",
+    }
+  })
+}

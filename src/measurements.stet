@@ -17,7 +17,7 @@ fn line_cells(
     "{screen_width}",
     nested.path,
     "{measured.width}",
-    "{nested.row.gap}",
+    "{measured.gap}",
     "{index + 1}",
     "{line.spare}",
     "{line.overflow}",
