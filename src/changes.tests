@@ -1,4 +1,4 @@
-import ./breakpoints { ResponsiveRow }
+import ./responsive_rows { ResponsiveRow }
 
 // The shifts in rows that are one inside another, each with one child that has this old `x` and
 // this new place.

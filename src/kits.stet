@@ -2,10 +2,10 @@
 part kit_size_proofs
 
 import json { Json }
-import ./breakpoints { GoesBy, ResponsiveRow, RowBreakpoint }
+import ./responsive_rows { GoesBy, ResponsiveRow, RowBreakpoint }
 import ./layouts { Layout, NestedRow, Parent }
 import ./legacy { OldKit }
-import ./lines { Sizing }
+import ./responsive_children { ChildBreakpoint, ChildValues, ResponsiveChild }
 import ./sharing { Pixels, Weight, max_number }
 
 // This is Python's limit on recursion, so the old module has never measured anything deeper.
@@ -43,6 +43,7 @@ data ChildJson {
   max: Pixels = max_number,
   grow: Weight = 1,
   shrink: Weight = 1,
+  at: List<ChildBreakpoint> = [],
   row: RowJson?,
   component: Text?,
 }
@@ -77,19 +78,22 @@ fn check_name(name: Str, within_path: Str) {
   }
 }
 
-spec fn is_as_written(sizing: Sizing, child: ChildJson) -> Bool {
-  (sizing.min, sizing.basis, sizing.max) == (child.min, child.basis else child.min, child.max)
-    and (sizing.grow, sizing.shrink) == (child.grow, child.shrink)
+spec fn is_as_written(resolved: ResponsiveChild, child: ChildJson) -> Bool {
+  own = resolved.own
+  (own.min, own.basis, own.max) == (child.min, child.basis, child.max)
+    and (own.grow, own.shrink) == (child.grow, child.shrink)
+    and resolved.breakpoints == child.at
 }
 
-fn ChildJson.sizing(self, path: Str) -> Sizing {
-  claim succeeds == (@min <= (@basis else @min) <= @max)
+fn ChildJson.resolve(self, path: Str) -> ResponsiveChild {
+  claim if @at.is_empty() { succeeds == (@min <= (@basis else @min) <= @max) }
   claim if succeeds { is_as_written(result, self) }
 
-  basis = @basis else @min
-  if @min > @max { fail invalid(path, "min is above max") }
-  if not @min <= basis <= @max { fail invalid(path, "basis isn't between min and max") }
-  Sizing { min: @min, basis, max: @max, grow: @grow, shrink: @shrink }
+  own = ChildValues { min: @min, basis: @basis, max: @max, grow: @grow, shrink: @shrink }
+  ResponsiveChild(own, @at) catch e {
+    place = e.width.map(width => " at width {width}") else ""
+    fail invalid(path, "{e.fault.message}{place}")
+  }
 }
 
 // Where a row is in its layout. `owners` has that layout, and then each component around the row.
@@ -141,12 +145,12 @@ fn RowJson.resolve(self, old_kit: OldKit, position: Position) -> NestedRow {
   }
 
   Position { path, owners, parent } = position
-  var names = Set<Text>(), children = List<Sizing>()
+  var names = Set<Text>(), children = List<ResponsiveChild>()
   for child in @children {
     check_name(child.name, path)
     if names.has(child.name) { fail invalid(path, "two children are named {child.name}") }
     names.add(child.name)
-    children.push(child.sizing("{path}/{child.name}"))
+    children.push(child.resolve("{path}/{child.name}"))
   }
 
   gap = resolve_gap(@gap, old_kit, path) else 0

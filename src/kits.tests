@@ -1,3 +1,5 @@
+import ./lines { Sizing }
+
 test "uses, inner rows, spacing and defaults are resolved" {
   source = `
     {"spacing": {"sm": "0.5rem", "gutter": "sm"},
@@ -14,9 +16,13 @@ test "uses, inner rows, spacing and defaults are resolved" {
     == ["page page", "page/b bar", "page/b/c bar"]
   expect page[1].parent == Parent { row: 0, child: 1 }
     and page[2].parent == Parent { row: 1, child: 0 }
+  expect page.flat_map(nested => nested.row.at(0).children)
+    == [Sizing {}, Sizing {}, Sizing { min: 5, basis: 5 }]
+
+  plain = ResponsiveChild(ChildValues {})
   expect page.map(nested => nested.row) == [
-    ResponsiveRow { children: [Sizing {}, Sizing {}], wraps: false },
-    ResponsiveRow { children: [Sizing { min: 5, basis: 5 }], gap: 8 },
+    ResponsiveRow { children: [plain, plain], wraps: false },
+    ResponsiveRow { children: [ResponsiveChild(ChildValues { min: 5 })], gap: 8 },
     ResponsiveRow { children: [], gap: 3 },
   ]
 }
@@ -41,6 +47,45 @@ test "limits that contradict each other are refused" {
 test "a field that's misspelled, null or out of range is refused" {
   field = each(`"mni": 1`, `"basis": null`, `"min": -1`, `"max": 1.5`, `"grow": 1000000001`)
   expect child_refusal(`{"name": "a", ` + field + "}").starts_with(`"components.bar.children[0].`)
+}
+
+// The child's own limits are 10 and 20.
+fn breakpoints_refusal(breakpoints: Str) -> Text {
+  child_refusal(`{"name": "a", "min": 10, "max": 20, "at": [` + breakpoints + "]}")
+}
+
+test "a child's breakpoint is refused for a field that's unknown, null or out of range" {
+  name = each("from", "to", "min", "max", "basis", "grow", "shrink")
+  for value in ["null", "-1", "1.5", "1000000001"] {
+    expect breakpoints_refusal("\{\"{name}\": {value}}")
+      .starts_with("\"components.bar.children[0].at[0].{name}\"")
+  }
+
+  for unknown in [`{"gap": "1px"}`, `{"name": "b"}`, `{"at": []}`] {
+    expect breakpoints_refusal(unknown).starts_with(`"components.bar.children[0].at[0].`)
+  }
+}
+
+test "a child's breakpoint covers at least one width" {
+  expect breakpoints_refusal(`{"from": 8, "to": 7}`)
+    == `"components.bar.children[0].at[0]": from is above to`
+}
+
+test "limits in force that contradict each other are refused, with the narrowest width" {
+  expect breakpoints_refusal(`{"min": 21}`) == "bar/a: min is above max at width 0"
+  expect breakpoints_refusal(`{"min": 21}, {"to": 99, "max": 30}`)
+    == "bar/a: min is above max at width 100"
+  expect breakpoints_refusal(`{"from": 9, "max": 5}, {"from": 7, "to": 7, "basis": 9}`)
+    == "bar/a: basis isn't between min and max at width 7"
+  expect child_refusal(`{"name": "a", "basis": 5, "at": [{"from": 3, "min": 6}]}`)
+    == "bar/a: basis isn't between min and max at width 3"
+}
+
+test "breakpoints can override each other's contradictions, but not the child's own" {
+  expect breakpoints_refusal(`{"min": 21}, {"to": 99, "max": 30}, {"from": 100, "min": 0}`)
+    == "accepted"
+  expect child_refusal(`{"name": "a", "min": 2, "max": 1, "at": [{"max": 2}]}`)
+    == "bar/a: min is above max"
 }
 
 test "a use has to name some other component" {

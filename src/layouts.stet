@@ -1,5 +1,5 @@
 // Measures nested rows at one screen width.
-import ./breakpoints { ResponsiveRow }
+import ./responsive_rows { ResponsiveRow }
 import ./lines { Line, Sizing }
 import ./rows { Row }
 import ./sharing { Pixels }

@@ -1,14 +1,16 @@
+import ./responsive_children { ChildValues, ResponsiveChild }
+
+fn between(min: Pixels, max: Pixels) -> ResponsiveChild {
+  ResponsiveChild(ChildValues { min, max })
+}
+
 fn nested_in(parent: Parent?, row: ResponsiveRow) -> NestedRow {
   NestedRow { path: "", owner: "", parent, child_names: [], row }
 }
 
 test "an inner row gets the width of its child, whichever line that's on" {
-  outer = ResponsiveRow {
-    children: [Sizing.fixed(80), Sizing { min: 100, basis: 100, max: 150 }],
-    gap: 10,
-  }
-
-  inner = ResponsiveRow { children: [Sizing {}, Sizing {}], gap: 4 }
+  outer = ResponsiveRow { children: [between(80, 80), between(100, 150)], gap: 10 }
+  inner = ResponsiveRow { children: List.filled(2, ResponsiveChild(ChildValues {})), gap: 4 }
   layout = Layout {
     name: "page",
     is_component: false,

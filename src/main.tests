@@ -580,3 +580,44 @@ test "both commands refuse a breakpoint whose from is above its to" with scenari
     }
   })
 }
+
+test "siblings are identically configured if their values in force are" with scenarios {
+  kit = `
+    {"components": {"cards": {
+      "gap": "10px", "at": [{"from": 401, "to": 401, "wrap": false}], "children": [
+        {"name": "first", "min": 160}, {"name": "second", "min": 160},
+        {"name": "offer", "min": 200, "at": [{"to": 400, "min": 160}]}]}}}
+    `
+  expected = """
+    screen_width,row,row_width,gap,line,spare,overflow,child,x,width
+    400,cards,400,10,1,0,0,first,0,195
+    400,cards,400,10,1,0,0,second,205,195
+    400,cards,400,10,2,205,0,offer,0,195
+    401,cards,401,10,1,0,139,first,0,160
+    401,cards,401,10,1,0,139,second,170,160
+    401,cards,401,10,1,0,139,offer,340,200
+    402,cards,402,10,1,0,0,first,0,196
+    402,cards,402,10,1,0,0,second,206,196
+    402,cards,402,10,2,0,0,offer,0,402
+
+    """
+  with_tool(() => {
+    write_file("kit", kit)
+    expect run_command("measure kit --from 400 --to 402") == CommandResult { stdout: expected }
+  })
+}
+
+test "both commands refuse a contradiction that's outside their range" with scenarios {
+  kit = `
+    {"layouts": {"page": {"children": [{"name": "menu", "min": 100, "at": [
+      {"from": 2000, "min": 300}, {"from": 2560, "to": 3000, "max": 280}]}]}}}
+    `
+  command = each("compare", "measure")
+  with_tool(() => {
+    write_file("kit", kit)
+    expect run_command("{command} kit --from 400 --to 400") == CommandResult {
+      exit_code: 2,
+      stderr: "widths: page/menu: min is above max at width 2560\n",
+    }
+  })
+}

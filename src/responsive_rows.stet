@@ -1,5 +1,5 @@
 // Works out the values that are in force for a row at one width.
-import ./lines { Sizing }
+import ./responsive_children { ResponsiveChild }
 import ./rows { Row }
 import ./sharing { Pixels, max_number }
 
@@ -10,7 +10,7 @@ pub data RowBreakpoint { from: Pixels, to: Pixels, gap: Pixels?, wraps: Bool? }
 
 // A row as a kit has it, for all widths.
 pub data ResponsiveRow {
-  children: List<Sizing>,
+  children: List<ResponsiveChild>,
   gap: Pixels = 0,
   wraps: Bool = true,
   goes_by: GoesBy = :screen,
@@ -33,5 +33,5 @@ pub fn ResponsiveRow.at(self, width: Pixels) -> Row {
     }
   }
 
-  Row { children: @children, gap, wraps }
+  Row { children: @children.map(child => child.at(width)), gap, wraps }
 }
