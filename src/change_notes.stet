@@ -12,6 +12,7 @@ fn pixels_changed(change: Change) -> Text {
 }
 
 table what_happens(quantity: Quantity, is_increase: Bool) -> Str {
+  :hidden(_)   | _     => "is hidden"
   :line(_)     | _     => "wraps to a later line"
   :width(_)    | true  => "is wider"
   :width(_)    | false => "is narrower"
@@ -28,10 +29,14 @@ table what_happens(quantity: Quantity, is_increase: Bool) -> Str {
 fn shift_note(row: RowShifts, shift: Shift) -> Text {
   change = shift.largest
   subject = match change.quantity {
-    :line(child) | :width(child) | :x(child) | :screen_x(child) =>
+    :hidden(child) | :line(child) | :width(child) | :x(child) | :screen_x(child) =>
       "`{row.nested.child_names[child]}`"
     :spare | :overflow => "The row"
   }
+
+  note =
+    "- {subject} {what_happens(change.quantity, change.is_increase())} at {shift.screen_widths}"
+  if change.quantity is :hidden(_) { return "{note}." }
 
   amount = if change.quantity is :line(_) {
     "line {change.after + 1}"
@@ -39,17 +44,17 @@ fn shift_note(row: RowShifts, shift: Shift) -> Text {
     pixels_changed(change)
   }
 
-  "- {subject} {what_happens(change.quantity, change.is_increase())} at {shift.screen_widths}"
-    + " (most at {shift.largest_at}: {amount})."
+  "{note} (most at {shift.largest_at}: {amount})."
 }
 
 // Notes go child by child, and end with those on the row itself.
 fn reading_order(quantity: Quantity) -> (Int, Int) {
   match quantity {
-    :line(child) => (child, 0)
-    :width(child) => (child, 1)
-    :x(child) => (child, 2)
-    :screen_x(child) => (child, 3)
+    :hidden(child) => (child, 0)
+    :line(child) => (child, 1)
+    :width(child) => (child, 2)
+    :x(child) => (child, 3)
+    :screen_x(child) => (child, 4)
     :spare => (Int.max_value(), 0)
     :overflow => (Int.max_value(), 1)
   }

@@ -5,6 +5,7 @@ import ./sharing { Pixels }
 
 // Something that's measured in a row. A child is given by its position there.
 pub type Quantity =
+  | hidden(child: Size)
   | line(child: Size)
   | width(child: Size)
   | x(child: Size)
@@ -88,6 +89,11 @@ fn compare_child(
   ComparedChild { shifts, on_screen: ScreenPlace { before, after, is_noted } }
 }
 
+// Being hidden is a shift whatever the tolerance.
+fn hiding(child: Size) -> Change {
+  Change { quantity: :hidden(child), before: :reported(0.0), after: 1 }
+}
+
 // Pairs a row's old spare room and overflow with the new ones.
 fn room_changes(before: OldRow, after: MeasuredRow) -> [Change; 2] {
   var spare = 0, overflow = 0
@@ -107,7 +113,8 @@ fn positive_part(length: F64) -> F64 {
   if length > 0.0 { length } else { 0.0 }
 }
 
-data ComparedRow { shifts: List<Change>, on_screen: List<ScreenPlace> }
+// A child has no place on the screen if it's hidden, or inside one that is.
+data ComparedRow { shifts: List<Change>, on_screen: List<ScreenPlace?> }
 
 fn compare_row(
   before: OldRow,
@@ -135,8 +142,8 @@ fn compare_row(
     }
   }
 
-  var shifts = List<Change>(), on_screen = List<ScreenPlace>()
-  for child, place in after.places {
+  var shifts = List<Change>(), on_screen = List<ScreenPlace?>()
+  for child, entry in after.places {
     invariant on_screen.size == child
     invariant every c in 0..child {
       is_compared(c, before.boxes[c], after.places[c], holder, tolerance, shifts, on_screen[c])
@@ -150,9 +157,14 @@ fn compare_row(
       if change.quantity is :screen_x(c) { is_screen_shift(change, on_screen[c], tolerance) }
     }
 
-    compared = compare_child(child, before.boxes[child], place, holder, tolerance)
-    shifts.extend(compared.shifts)
-    on_screen.push(compared.on_screen)
+    if entry is some(place) {
+      compared = compare_child(child, before.boxes[child], place, holder, tolerance)
+      shifts.extend(compared.shifts)
+      on_screen.push(compared.on_screen)
+    } else {
+      shifts.push(hiding(child))
+      on_screen.push(none)
+    }
   }
 
   shifts.append(room_changes(before, after).filter(change => change.is_shift(tolerance)))
@@ -160,7 +172,7 @@ fn compare_row(
 }
 
 // A layout's rows at one screen width, with the old and the new measurements of each.
-pub data Snapshot { rows: [NestedRow], before: [OldRow], after: [MeasuredRow] }
+pub data Snapshot { rows: [NestedRow], before: [OldRow], after: [MeasuredRow?] }
 
 // Returns the changes that are shifts, for each row.
 pub fn Snapshot.shifts(self, tolerance: Pixels) -> List<List<Change>> {
@@ -172,7 +184,7 @@ pub fn Snapshot.shifts(self, tolerance: Pixels) -> List<List<Change>> {
 
   // What moves as a whole is noted once.
   claim every row, found in result {
-    every child in 0..@after[row].places.size {
+    every child in 0..@before[row].boxes.size {
       if moves_on_screen(found, child) {
         not moves_in_row(found, child) and every outer: Parent {
           if @is_inside(row, outer) {
@@ -195,27 +207,30 @@ pub fn Snapshot.shifts(self, tolerance: Pixels) -> List<List<Change>> {
     }
   }
 
-  var found = List<List<Change>>(), on_screen = List<List<ScreenPlace>>()
+  var found = List<List<Change>>(), on_screen = List<List<ScreenPlace?>>()
   for row, nested in @rows {
     invariant found.size == row and on_screen.size == row
-    invariant every r, places in on_screen { places.size == @after[r].places.size }
+    invariant every r, places in on_screen { places.size == @before[r].boxes.size }
     invariant every r, places in on_screen {
-      every c, place in places {
-        place.before.units == @old_screen_x(r, c) and place.after == @new_screen_x(r, c)
+      every c, entry in places {
+        if entry is some(place) {
+          place.before.units == @old_screen_x(r, c) and place.after == @new_screen_x(r, c)
+        }
       }
     }
 
     invariant if found.all(shifts => shifts.is_empty()) {
       every r, places in on_screen {
-        every c, place in places { not place.is_noted and @is_steady(r, c, tolerance) }
+        @after[r]?.places.size == places.size
+          and every c, place in places { is_unnoted(place) and @is_steady(r, c, tolerance) }
       }
     }
 
     invariant every r, places in on_screen {
       every c, place in places {
-        (if has_move(found[r], c) { place.is_noted })
+        (if has_move(found[r], c) { not is_unnoted(place) })
           and (if moves_on_screen(found[r], c) { not moves_in_row(found[r], c) })
-          and if not place.is_noted or moves_on_screen(found[r], c) {
+          and if is_unnoted(place) or moves_on_screen(found[r], c) {
             every outer: Parent {
               if @is_inside(r, outer) {
                 outer.row < r and not has_move(found[outer.row], outer.child)
@@ -233,12 +248,18 @@ pub fn Snapshot.shifts(self, tolerance: Pixels) -> List<List<Change>> {
       }
     }
 
-    holder = match nested.parent {
+    holder: ScreenPlace? = match nested.parent {
       some(parent) => on_screen[parent.row][parent.child]
       none => screen_edge
     }
 
-    compared = compare_row(@before[row], @after[row], holder, tolerance)
+    compared = if holder is some(place) {
+      after = @after[row] else panic("a row is measured if the child that holds it is")
+      compare_row(@before[row], after, place, tolerance)
+    } else {
+      ComparedRow { shifts: [], on_screen: List.filled(@before[row].boxes.size, none) }
+    }
+
     found.push(compared.shifts)
     on_screen.push(compared.on_screen)
   }
@@ -247,16 +268,23 @@ pub fn Snapshot.shifts(self, tolerance: Pixels) -> List<List<Change>> {
 }
 
 pub spec fn Snapshot.is_all_steady(self, tolerance: Int) -> Bool {
-  every row, measured in @after {
-    every child in 0..measured.places.size { @is_steady(row, child, tolerance) }
+  every row, entry in @after {
+    entry is some(measured)
+      and every child in 0..measured.places.size { @is_steady(row, child, tolerance) }
   }
 }
 
-// Whether a child keeps its line, and its width and its position on the screen are within the
-// tolerance.
+// This is none for a child that's hidden, or inside one that is.
+spec fn Snapshot.place(self, row: Int, child: Int) -> Place? {
+  measured = try try @after.get(row)
+  try measured.places.get(child)
+}
+
+// Whether a child is shown and keeps its line, and its width and its position on the screen are
+// within the tolerance.
 spec fn Snapshot.is_steady(self, row: Int, child: Int, tolerance: Int) -> Bool {
   box = @before.get(row)?.boxes.get(child) else return false
-  place = @after.get(row)?.places.get(child) else return false
+  place = @place(row, child) else return false
   place.line == 0
     and not (F64(place.width) - box.width).abs() > F64(tolerance)
     and (100 * @new_screen_x(row, child) - @old_screen_x(row, child)).abs() <= 100 * tolerance
@@ -275,7 +303,7 @@ spec fn Snapshot.old_screen_x(self, row: Int, child: Int) -> Int {
 spec fn Snapshot.new_screen_x(self, row: Int, child: Int) -> Int {
   decreases max(row, 0)
 
-  x = @after.get(row)?.places.get(child)?.x else return 0
+  x = @place(row, child)?.x else return 0
   if @holder(row) is some(holder) { x + @new_screen_x(holder.row, holder.child) } else { x }
 }
 
@@ -310,7 +338,10 @@ spec fn has_move(found: [Change], child: Int) -> Bool {
 // An old length that doesn't convert makes the code panic, so the 0 never counts.
 spec fn hundredths(length: F64) -> Int { Hundredths.from_float(length, :half_even)?.units else 0 }
 
-spec fn is_screen_shift(change: Change, on_screen: ScreenPlace, tolerance: Int) -> Bool {
+spec fn is_unnoted(entry: ScreenPlace?) -> Bool { entry is some(place) and not place.is_noted }
+
+spec fn is_screen_shift(change: Change, entry: ScreenPlace?, tolerance: Int) -> Bool {
+  on_screen = entry else return false
   change.before == :summed(on_screen.before)
     and change.after == on_screen.after
     and (100 * on_screen.after - on_screen.before.units).abs() > 100 * tolerance
@@ -320,12 +351,14 @@ spec fn is_screen_shift(change: Change, on_screen: ScreenPlace, tolerance: Int) 
 spec fn is_compared(
   child: Int,
   box: OldBox,
-  place: Place,
+  in_row: Place?,
   holder: ScreenPlace,
   tolerance: Int,
   found: [Change],
-  on_screen: ScreenPlace,
+  entry: ScreenPlace?,
 ) -> Bool {
+  place = in_row else return entry is none and not has_move(found, child)
+  on_screen = entry else return false
   on_screen.before.units == holder.before.units + hundredths(box.x)
     and on_screen.after == holder.after + place.x
     and on_screen.is_noted == (holder.is_noted or has_move(found, child))

@@ -17,7 +17,8 @@ fn shifts_in_chain(chain: [(F64, Place)], tolerance: Pixels) -> List<List<Change
 
   before =
     chain.map(((x, _)) => OldRow { path: "", boxes: [OldBox { x, width: 0.0 }], left_over: 0.0 })
-  after = chain.map(((_, place)) => MeasuredRow { width: 0, gap: 0, lines: [], places: [place] })
+  after =
+    chain.map(((_, place)) => some(MeasuredRow { width: 0, gap: 0, lines: [], places: [place] }))
   Snapshot { rows, before, after }.shifts(tolerance)
 }
 

@@ -16,7 +16,7 @@ test "uses, inner rows, spacing and defaults are resolved" {
     == ["page page", "page/b bar", "page/b/c bar"]
   expect page[1].parent == Parent { row: 0, child: 1 }
     and page[2].parent == Parent { row: 1, child: 0 }
-  expect page.flat_map(nested => nested.row.at(0).children)
+  expect page.flat_map(nested => nested.row.at(0).without_hidden().children)
     == [Sizing {}, Sizing {}, Sizing { min: 5, basis: 5 }]
 
   plain = ResponsiveChild(ChildValues {})
@@ -64,6 +64,18 @@ test "a child's breakpoint is refused for a field that's unknown, null or out of
   for unknown in [`{"gap": "1px"}`, `{"name": "b"}`, `{"at": []}`] {
     expect breakpoints_refusal(unknown).starts_with(`"components.bar.children[0].at[0].`)
   }
+}
+
+test "hidden is true or false, and only in a breakpoint" {
+  expect child_refusal(`{"name": "a", "hidden": false}`)
+    .starts_with(`"components.bar.children[0].hidden"`)
+  expect breakpoints_refusal(each(`{"hidden": null}`, `{"hidden": 1}`))
+    .starts_with(`"components.bar.children[0].at[0].hidden"`)
+}
+
+test "a contradiction is refused even where the child is hidden" {
+  expect breakpoints_refusal(`{"from": 5, "min": 21, "hidden": true}`)
+    == "bar/a: min is above max at width 5"
 }
 
 test "a child's breakpoint covers at least one width" {

@@ -1,7 +1,6 @@
 // Measures nested rows at one screen width.
-import ./responsive_rows { ResponsiveRow }
+import ./responsive_rows { ResponsiveRow, RowInForce }
 import ./lines { Line, Sizing }
-import ./rows { Row }
 import ./sharing { Pixels }
 
 // The child that holds a row, by positions in `Layout.rows` and in that row's children.
@@ -22,7 +21,8 @@ pub data Layout { name: Text, is_component: Bool, rows: List<NestedRow> }
 // Where a child is. Lines count from 0, and `x` is from the left edge of the row.
 pub data Place { line: Size, x: Int, width: Pixels }
 
-pub data MeasuredRow { width: Pixels, gap: Pixels, lines: List<Line>, places: List<Place> }
+// `places` has an entry for each child that the kit has, which is none if that child is hidden.
+pub data MeasuredRow { width: Pixels, gap: Pixels, lines: List<Line>, places: List<Place?> }
 
 // The places with each line's number have that line's widths, and follow one another a gap apart.
 spec fn is_placed(places: [Place], fitted: [Line], gap: Int) -> Bool {
@@ -101,25 +101,47 @@ proof fn joined_lines_match(fitted: [Line]) {
   if fitted.size > 0 { joined_lines_match(fitted[..fitted.size - 1]) }
 }
 
-fn measure_row(row: Row, width: Pixels) -> MeasuredRow {
-  claim result.width == width and result.gap == row.gap and result.lines == row.lay_out(width)
-  claim is_placed(result.places, result.lines, row.gap)
-  claim keeps_limits_and_twins(result.places, row.children)
+// Gives each child that isn't hidden the next of `places`.
+fn match_to_children(places: [Place], children: [Sizing?]) -> List<Place?> {
+  var matched = List<Place?>(), next = 0
+  for child in children {
+    if child is none {
+      matched.push(none)
+    } else {
+      matched.push(places[next])
+      next += 1
+    }
+  }
 
-  fitted = row.lay_out(width)
-  proof joined_lines_match(fitted)
-  MeasuredRow { width, gap: row.gap, places: place_children(fitted, row.gap), lines: fitted }
+  matched
 }
 
-// Returns the measurements of each of `rows`.
-pub fn Layout.measure(self, screen_width: Pixels) -> List<MeasuredRow> {
+fn measure_row(in_force: RowInForce, width: Pixels) -> MeasuredRow {
+  spec row = in_force.without_hidden()
+  spec shown = result.places.filter_map(place => place)
+  claim result.width == width and result.gap == row.gap and result.lines == row.lay_out(width)
+  claim is_placed(shown, result.lines, row.gap)
+  claim keeps_limits_and_twins(shown, row.children)
+
+  fitted = in_force.without_hidden().lay_out(width)
+  proof joined_lines_match(fitted)
+  places = match_to_children(place_children(fitted, in_force.gap), in_force.children)
+  MeasuredRow { width, gap: in_force.gap, places, lines: fitted }
+}
+
+// Returns the measurements of each of `rows`, or none for one that's inside a hidden child.
+pub fn Layout.measure(self, screen_width: Pixels) -> List<MeasuredRow?> {
   claim result.size == @rows.size
-  claim every i, measured in result {
-    row = @rows[i].row.at(@rows[i].row.deciding_width(screen_width, measured.width))
-    measured.gap == row.gap
-      and measured.lines == row.lay_out(measured.width)
-      and is_placed(measured.places, measured.lines, row.gap)
-      and keeps_limits_and_twins(measured.places, row.children)
+  claim every i, entry in result {
+    if entry is some(measured) {
+      row = @rows[i].row.at(@rows[i].row.deciding_width(screen_width, measured.width))
+        .without_hidden()
+      shown = measured.places.filter_map(place => place)
+      measured.gap == row.gap
+        and measured.lines == row.lay_out(measured.width)
+        and is_placed(shown, measured.lines, row.gap)
+        and keeps_limits_and_twins(shown, row.children)
+    }
   }
 
   claim every i, measured in result {
@@ -128,28 +150,31 @@ pub fn Layout.measure(self, screen_width: Pixels) -> List<MeasuredRow> {
 
   claim terminates
 
-  var measured = List<MeasuredRow>()
+  var measured = List<MeasuredRow?>()
   for nested in @rows {
-    width = match nested.parent {
-      some(parent) => measured[parent.row].places[parent.child].width
+    holder_width: Pixels? = match nested.parent {
+      some(parent) => measured[parent.row]?.places[parent.child]?.width
       none => screen_width
     }
 
-    row = nested.row.at(nested.row.deciding_width(screen_width, width))
-    measured.push(measure_row(row, width))
+    measured.push(holder_width.map(width => {
+      measure_row(nested.row.at(nested.row.deciding_width(screen_width, width)), width)
+    }))
   }
 
   measured
 }
 
-// An inner row has the width of the child that holds it, and an outer row has the screen's.
+// An inner row has the width of the child that holds it, and is measured exactly if that child is.
+// An outer row has the screen's width.
 spec fn has_parents_width(
-  measured: MeasuredRow,
+  measured: MeasuredRow?,
   nested: NestedRow,
-  earlier: [MeasuredRow],
-  screen_width: Int,
+  earlier: [MeasuredRow?],
+  screen_width: Pixels,
 ) -> Bool {
-  parent = nested.parent else return measured.width == screen_width
-  outer = earlier.get(parent.row) else return false
-  outer.places.get(parent.child) is some(place) and measured.width == place.width
+  parent = nested.parent else return measured?.width == screen_width
+  if parent.row >= earlier.size { return false }
+  outer = earlier[parent.row] else return measured is none
+  parent.child < outer.places.size and measured?.width == outer.places[parent.child]?.width
 }

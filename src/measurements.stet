@@ -24,16 +24,19 @@ fn line_cells(
   ]
 }
 
-// Returns a record for each child at this screen width. An empty row has one with no child.
+// Returns a record for each child that's shown at this screen width. A row that shows none has one
+// record, with no child.
 pub fn records(layout: Layout, screen_width: Pixels) -> Text {
   var out = csv.Writer.for_programs(',', line_ending: :lf)
-  for index, measured in layout.measure(screen_width) {
+  for index, row in layout.measure(screen_width) {
+    measured = row else continue
     nested = layout.rows[index]
-    if measured.places.is_empty() {
+    if measured.places.all(place => place is none) {
       out.write_row(line_cells(screen_width, nested, measured, 0) + ["", "", ""])
     }
 
-    for child, place in measured.places {
+    for child, entry in measured.places {
+      place = entry else continue
       child_cells: List<Text> = [nested.child_names[child], "{place.x}", "{place.width}"]
       out.write_row(line_cells(screen_width, nested, measured, place.line) + child_cells)
     }

@@ -10,6 +10,7 @@ pub data ChildValues {
   max: Pixels = max_number,
   grow: Weight = 1,
   shrink: Weight = 1,
+  is_hidden: Bool = false,
 }
 
 pub table Fault | message: Str {
@@ -32,6 +33,7 @@ pub data ChildBreakpoint {
   max: Pixels? = none,
   grow: Weight? = none,
   shrink: Weight? = none,
+  hidden: Bool? = none,
 } where from <= to, "from is above to"
 
 pub ChildBreakpoint is Json { null_is_none = false }
@@ -45,6 +47,7 @@ fn ChildValues.overridden_by(self, breakpoint: ChildBreakpoint) -> ChildValues {
     max: breakpoint.max else @max,
     grow: breakpoint.grow else @grow,
     shrink: breakpoint.shrink else @shrink,
+    is_hidden: breakpoint.hidden else @is_hidden,
   }
 }
 
@@ -57,7 +60,7 @@ fn values_at(own: ChildValues, breakpoints: [ChildBreakpoint], width: Pixels) ->
   values
 }
 
-// Returns breakpoints that give the same limits from `first` to `last`. Neighbors that cover all of
+// Returns breakpoints that give the same values from `first` to `last`. Neighbors that cover all of
 // those widths are joined, so there are at most about two for each that starts or ends among them.
 fn condense(breakpoints: [ChildBreakpoint], first: Pixels, last: Pixels) -> List<ChildBreakpoint> {
   var kept = List<ChildBreakpoint>()
@@ -87,6 +90,7 @@ fn ChildBreakpoint.overridden_by(self, later: ChildBreakpoint) -> ChildBreakpoin
     max: later.max else @max,
     grow: later.grow else @grow,
     shrink: later.shrink else @shrink,
+    hidden: later.hidden else @hidden,
   }
 }
 
@@ -123,7 +127,9 @@ pub fn ResponsiveChild.new(
   ResponsiveChild { own, breakpoints }
 }
 
-pub fn ResponsiveChild.at(self, width: Pixels) -> Sizing {
-  ChildValues { min, basis, max, grow, shrink } = values_at(@own, @breakpoints, width)
+// Returns none if the child is hidden.
+pub fn ResponsiveChild.at(self, width: Pixels) -> Sizing? {
+  ChildValues { min, basis, max, grow, shrink, is_hidden } = values_at(@own, @breakpoints, width)
+  if is_hidden { return none }
   Sizing { min, basis: basis else min, max, grow, shrink }
 }

@@ -1,4 +1,5 @@
 // Works out the values that are in force for a row at one width.
+import ./lines { Sizing }
 import ./responsive_children { ResponsiveChild }
 import ./rows { Row }
 import ./sharing { Pixels, max_number }
@@ -24,8 +25,14 @@ pub fn ResponsiveRow.deciding_width(self, screen_width: Pixels, row_width: Pixel
   }
 }
 
-// The row as if it had been written with the values in force.
-pub fn ResponsiveRow.at(self, width: Pixels) -> Row {
+// A child that's hidden is none.
+pub data RowInForce { children: List<Sizing?>, gap: Pixels, wraps: Bool }
+
+pub fn RowInForce.without_hidden(self) -> Row {
+  Row { children: @children.filter_map(child => child), gap: @gap, wraps: @wraps }
+}
+
+pub fn ResponsiveRow.at(self, width: Pixels) -> RowInForce {
   var gap = @gap, wraps = @wraps
   for breakpoint in @breakpoints {
     if breakpoint.from <= width <= breakpoint.to {
@@ -33,5 +40,5 @@ pub fn ResponsiveRow.at(self, width: Pixels) -> Row {
     }
   }
 
-  Row { children: @children.map(child => child.at(width)), gap, wraps }
+  RowInForce { children: @children.map(child => child.at(width)), gap, wraps }
 }

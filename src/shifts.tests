@@ -1,4 +1,5 @@
 import ./kits
+import ./layouts { MeasuredRow }
 
 fn kit_with(children: Str) -> kits.Kit {
   kits.parse(`{"components": {"bar": {"children": [` + children + "]}}}")
@@ -42,23 +43,27 @@ table Kind | fields: Str {
 
 type SmallTolerance = Int where 0 <= it <= 2
 
+fn x_of(row: MeasuredRow, child: Int) -> Int {
+  row.places[child]?.x else panic("nothing is hidden")
+}
+
 // The model looks at one screen width, with none of the bookkeeping.
 fn differs(kit: kits.Kit, screen_width: Pixels, tolerance: Pixels) -> Bool {
   before = kit.old_kit.measure("bar", screen_width)
-  measured = kit.layouts[0].measure(screen_width)
+  measured = kit.layouts[0].measure(screen_width).map(row => row else panic("nothing is hidden"))
   var pairs = List<(F64, Int)>()
   for index, after in measured {
     [line] = after.lines else return true
     pairs.push((max(before[index].left_over, 0.0), line.spare))
     pairs.push((max(-before[index].left_over, 0.0), line.overflow))
     for child, box in before[index].boxes {
-      pairs.push((box.x, after.places[child].x))
+      pairs.push((box.x, x_of(after, child)))
       pairs.push((box.width, line.widths[child]))
 
       // These kits are only two rows deep.
       holder = kit.layouts[0].rows[index].parent else continue
       old_screen_x = ((before[0].boxes[holder.child].x + box.x) * 100.0).round() / 100.0
-      pairs.push((old_screen_x, measured[0].places[holder.child].x + after.places[child].x))
+      pairs.push((old_screen_x, x_of(measured[0], holder.child) + x_of(after, child)))
     }
   }
 
