@@ -110,7 +110,9 @@ fn expected_records(row: ExpectedRow, screen_width: Pixels) -> Text {
 
 type SmallScreen = Int where 0 <= it <= 100
 
-test "measure prints what a generated kit means" (kit: DrawnKit, from: SmallScreen) with scenarios {
+test "measure prints what a generated kit means" (drawn: DrawnKit, from: SmallScreen)
+    with scenarios {
+  kit = each(drawn.without_breakpoints(), drawn)
   var expected = "screen_width,row,row_width,gap,line,spare,overflow,child,x,width\n"
   for name in printed_names {
     for screen_width in from..=from + 20 {
@@ -358,10 +360,11 @@ test "of equal moves on the screen, a note gives the one on the narrowest screen
 type SmallTolerance = Int where 0 <= it <= 3
 
 test "compare prints a model's notes for a generated kit" (
-  kit: DrawnKit,
+  drawn: DrawnKit,
   from: SmallScreen,
   tolerance: SmallTolerance,
 ) with scenarios {
+  kit = each(drawn.without_breakpoints(), drawn)
   expected = expected_notes(kit, from, from + 20, tolerance)
   exit_code: u8 = if expected.contains("shifts at") { 1 } else { 0 }
   with_tool(() => {

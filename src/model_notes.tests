@@ -4,22 +4,32 @@ import ./drawn_kits { DrawnKit, ExpectedRow, printed_names }
 import ./legacy { OldKit, OldRow }
 import ./sharing { Pixels }
 
-// `rank` is where its note goes among those of its row.
-data Difference { rank: Int, words: Text, size: F64, amount: Text }
+// `rank` is where its note goes among those of its row. Being hidden has no `amount`.
+data Difference { rank: Int, words: Text, size: F64, amount: Text? }
 
 data Sighting { screen_width: Pixels, difference: Difference }
 
 fn row_differences(before: OldRow, after: ExpectedRow, tolerance: Pixels) -> List<Difference> {
   var found = List<Difference>(), lengths = List<(Int, Text, F64, Int, Str, Str)>()
-  for index, child in after.children {
+  for index in after.hidden {
+    found.push(Difference {
+      rank: 5 * index,
+      words: "`c{index}` is hidden",
+      size: 0.0,
+      amount: none,
+    })
+  }
+
+  for child in after.children {
+    index = child.index
     box = before.boxes[index]
     subject = "`{child.name}`"
-    lengths.push((4 * index + 1, subject, box.width, child.width, "is wider", "is narrower"))
+    lengths.push((5 * index + 2, subject, box.width, child.width, "is wider", "is narrower"))
     if child.line == 1 {
-      lengths.push((4 * index + 2, subject, box.x, child.x, "moves right", "moves left"))
+      lengths.push((5 * index + 3, subject, box.x, child.x, "moves right", "moves left"))
     } else {
       found.push(Difference {
-        rank: 4 * index,
+        rank: 5 * index + 1,
         words: "{subject} wraps to a later line",
         size: F64(child.line),
         amount: "line {child.line}",
@@ -31,7 +41,7 @@ fn row_differences(before: OldRow, after: ExpectedRow, tolerance: Pixels) -> Lis
   old_overflow = old_spare - before.left_over
   spare = after.lines.map(line => line.spare).max() else panic("a row has a line")
   overflow = after.lines.map(line => line.overflow).max() else panic("a row has a line")
-  last = 4 * after.children.size
+  last = 5 * (after.children.size + after.hidden.size)
   lengths.push((last, "The row", old_spare, spare, "has more spare room", "has less spare room"))
   lengths.push((last + 1, "The row", old_overflow, overflow, "overflows more", "overflows less"))
 
@@ -51,8 +61,8 @@ data Placed { path: Text, old_hundredths: Int, x: Int, is_wrapped: Bool }
 fn all_children(before: [OldRow], after: [ExpectedRow]) -> List<Placed> {
   var children = List<Placed>()
   for row_index, row in after {
-    for index, child in row.children {
-      old_x = before[row_index].boxes[index].x
+    for child in row.children {
+      old_x = before[row_index].boxes[child.index].x
       children.push(Placed {
         path: "{row.path}/{child.name}",
         old_hundredths: old_x.to_fixed(2).replace(".", "").to_int() else panic("that's a number"),
@@ -83,7 +93,7 @@ fn is_noted_on_screen(chain: [Placed], tolerance: Pixels) -> Bool {
 
 fn screen_differences(row: ExpectedRow, children: [Placed], tolerance: Pixels) -> List<Difference> {
   var found = List<Difference>()
-  for index, child in row.children {
+  for child in row.children {
     path = "{row.path}/{child.name}/"
     chain = children.filter(other => path.starts_with("{other.path}/"))
     if not is_noted_on_screen(chain, tolerance) { continue }
@@ -91,7 +101,7 @@ fn screen_differences(row: ExpectedRow, children: [Placed], tolerance: Pixels) -
     moved = hundredths_moved(chain)
     was = F64(chain.sum(other => other.old_hundredths)) / 100.0
     found.push(Difference {
-      rank: 4 * index + 3,
+      rank: 5 * child.index + 4,
       words: "`{child.name}` moves {if moved > 0 { "right" } else { "left" }} on the screen",
       size: F64(moved.abs()),
       amount: "{was} → {chain.sum(other => other.x)} px",
@@ -121,7 +131,11 @@ fn row_section(path: Str, sightings: [Sighting]) -> Text {
   for words, same in in_order.group_by(sighting => copy sighting.difference.words) {
     most = same.sorted_by(sighting => -sighting.difference.size)[0]
     section.add("\n- {words} at {ranges(same)}")
-    section.add(" (most at {most.screen_width}: {most.difference.amount}).")
+    if most.difference.amount is some(amount) {
+      section.add(" (most at {most.screen_width}: {amount})")
+    }
+
+    section.add(".")
   }
 
   section
@@ -135,21 +149,22 @@ pub fn expected_notes(kit: DrawnKit, from: Pixels, to: Pixels, tolerance: Pixels
   old_kit = OldKit.open(kit.json())
   var summaries = List<Text>(), sections = List<(Text, Text)>()
   for name in printed_names {
-    rows = kit.expected_rows(name, from)
-    var by_row = rows.map(_ => List<Sighting>())
+    rows = kit.without_breakpoints().expected_rows(name, from)
+    var by_row = Map.of(rows, row => (copy row.path, List<Sighting>()))
     for screen_width in from..=to {
-      before = old_kit.measure(name, screen_width)
+      old_rows = Map.of(old_kit.measure(name, screen_width), row => (copy row.path, copy row))
       after = kit.expected_rows(name, screen_width)
+      before = after.map(row => copy old_rows[row.path])
       children = all_children(before, after)
       for index, row in after {
         in_row = row_differences(before[index], row, tolerance)
         for difference in in_row + screen_differences(row, children, tolerance) {
-          by_row[index].push(Sighting { screen_width, difference })
+          by_row[row.path].push(Sighting { screen_width, difference })
         }
       }
     }
 
-    everywhere = by_row.flat_map(sightings => sightings)
+    everywhere = by_row.values().flat_map(sightings => sightings)
     verdict: Text = if everywhere.is_empty() {
       "doesn't shift"
     } else {
@@ -157,9 +172,9 @@ pub fn expected_notes(kit: DrawnKit, from: Pixels, to: Pixels, tolerance: Pixels
     }
 
     summaries.push("- {title(name)} {verdict}.")
-    for index, row in rows {
-      if by_row[index].is_empty() { continue }
-      sections.push((row.owner, row_section(row.path, by_row[index])))
+    for row in rows {
+      if by_row[row.path].is_empty() { continue }
+      sections.push((row.owner, row_section(row.path, by_row[row.path])))
     }
   }
 
