@@ -11,7 +11,7 @@ fn shifts_in_chain(chain: [(F64, Place)], tolerance: Pixels) -> List<List<Change
       owner: "",
       parent,
       child_names: [],
-      row: ResponsiveRow { children: [] },
+      row: Frozen.of(ResponsiveRow { children: [] }),
     })
   }
 

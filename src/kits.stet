@@ -97,7 +97,12 @@ fn ChildJson.resolve(self, path: Str) -> ResponsiveChild {
 }
 
 // Where a row is in its layout. `owners` has that layout, and then each component around the row.
-data Position { path: Text, owners: List<Text>, parent: Parent? }
+// `route` has the positions of the children that lead to it from the last of those.
+data Position { path: Text, owners: List<Text>, route: List<Size>, parent: Parent? }
+
+// The rows that have been read, by owner and route. All the uses of a component share its rows, so
+// that their breakpoints are checked and stored only once.
+type KnownRows = Map<(Text, List<Size>), Frozen<ResponsiveRow>>
 
 // Adds `row` to `nested`, and then the rows inside it.
 fn KitJson.flatten(
@@ -105,18 +110,31 @@ fn KitJson.flatten(
   old_kit: OldKit,
   row: RowJson,
   position: Position,
+  edit known: KnownRows,
   edit nested: List<NestedRow>,
 ) {
   max_depth max_row_depth
 
+  owner = position.owners[position.owners.size - 1]
+  resolved = known.get_or_insert_by((owner, position.route), () => {
+    Frozen.of(row.resolve(old_kit, position.path))
+  })
+
   row_index = nested.size
-  nested.push(row.resolve(old_kit, position))
+  nested.push(NestedRow {
+    path: position.path,
+    owner,
+    parent: position.parent,
+    child_names: row.children.map(child => copy child.name),
+    row: resolved,
+  })
 
   for child_index, child in row.children {
     path = "{position.path}/{child.name}"
     var inside = Position {
       path,
       owners: position.owners,
+      route: [],
       parent: Parent { row: row_index, child: child_index },
     }
 
@@ -125,9 +143,10 @@ fn KitJson.flatten(
       component = @components.get(name) else fail invalid(path, "no component is named {name}")
       if inside.owners.has(name) { fail invalid(path, "{name} is used inside itself") }
       inside.owners.push(name)
-      @flatten(old_kit, component, inside, edit nested)
+      @flatten(old_kit, component, inside, edit known, edit nested)
     } else if child.row is some(inner) {
-      @flatten(old_kit, inner, inside, edit nested)
+      inside.route = position.route + [child_index]
+      @flatten(old_kit, inner, inside, edit known, edit nested)
     }
   }
 }
@@ -137,14 +156,13 @@ fn resolve_gap(gap: Text?, old_kit: OldKit, path: Str) -> Pixels? {
   old_kit.spacing(value, max_number) catch e { fail invalid(path, e.reason) }
 }
 
-fn RowJson.resolve(self, old_kit: OldKit, position: Position) -> NestedRow {
+fn RowJson.resolve(self, old_kit: OldKit, path: Str) -> ResponsiveRow {
   claim if succeeds {
-    result.row.wraps == @wrap
-      and result.row.children.size == @children.size
-      and every i, child in @children { is_as_written(result.row.children[i], child) }
+    result.wraps == @wrap
+      and result.children.size == @children.size
+      and every i, child in @children { is_as_written(result.children[i], child) }
   }
 
-  Position { path, owners, parent } = position
   var names = Set<Text>(), children = List<ResponsiveChild>()
   for child in @children {
     check_name(child.name, path)
@@ -161,13 +179,7 @@ fn RowJson.resolve(self, old_kit: OldKit, position: Position) -> NestedRow {
     wraps: written.wrap,
   })
 
-  NestedRow {
-    path,
-    owner: owners[owners.size - 1],
-    parent,
-    child_names: names.keys(),
-    row: ResponsiveRow { children, gap, wraps: @wrap, goes_by: @goes_by, breakpoints: resolved },
-  }
+  ResponsiveRow { children, gap, wraps: @wrap, goes_by: @goes_by, breakpoints: resolved }
 }
 
 type ChildCount = Int where 0 <= it <= max_children
@@ -259,23 +271,25 @@ pub fn parse(source: [u8]) -> Kit {
 
   old_kit = OldKit.open(source) catch e { fail invalid("the old module can't read it", e.message) }
 
-  var resolved = List<Layout>()
-  for name, row in file.components { resolved.push(file.layout(old_kit, name, row)) }
+  var resolved = List<Layout>(), known: KnownRows = Map()
+  for name, row in file.components { resolved.push(file.layout(old_kit, name, row, edit known)) }
   for name, row in file.layouts {
     if file.components.has(name) { fail invalid(name, "it's both a component and a layout") }
-    resolved.push(file.layout(old_kit, name, row))
+    resolved.push(file.layout(old_kit, name, row, edit known))
   }
 
   Kit { layouts: resolved, old_kit }
 }
 
-fn KitJson.layout(self, old_kit: OldKit, name: Str, row: RowJson) -> Layout {
+fn KitJson.layout(self, old_kit: OldKit, name: Str, row: RowJson, edit known: KnownRows) -> Layout {
   is_component = @components.has(name)
   check_name(name, if is_component { "components" } else { "layouts" })
 
   var nested = List<NestedRow>()
-  outermost = Position { path: name, owners: [name], parent: none }
-  @flatten(old_kit, row, outermost, edit nested) catch TooDeep(_) { fail too_deep(name) }
+  outermost = Position { path: name, owners: [name], route: [], parent: none }
+  @flatten(old_kit, row, outermost, edit known, edit nested) catch TooDeep(_) {
+    fail too_deep(name)
+  }
 
   Layout { name, is_component, rows: nested }
 }

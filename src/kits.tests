@@ -20,7 +20,7 @@ test "uses, inner rows, spacing and defaults are resolved" {
     == [Sizing {}, Sizing {}, Sizing { min: 5, basis: 5 }]
 
   plain = ResponsiveChild(ChildValues {})
-  expect page.map(nested => nested.row) == [
+  expect page.map(nested => nested.row.value) == [
     ResponsiveRow { children: [plain, plain], wraps: false },
     ResponsiveRow { children: [ResponsiveChild(ChildValues { min: 5 })], gap: 8 },
     ResponsiveRow { children: [], gap: 3 },
@@ -181,6 +181,11 @@ test "a long chain of uses is refused" {
 fn nested_rows(depth: Int, innermost: Str) -> Text {
   opening = `{"children": [{"name": "side", "row": {"children": []}}, {"name": "a", "row": `
   opening.repeat(depth - 1) + `{"children": [` + innermost + "]}" + "}]}".repeat(depth - 1)
+}
+
+test "a row that's written 128 deep may have breakpoints, and so may its children" {
+  innermost = `{"name": "a", "row": {"at": [{}], "children": [{"name": "a", "at": [{}]}]}}`
+  expect refusal(`{"layouts": {"page": ` + nested_rows(127, innermost) + "}}") == "accepted"
 }
 
 // The JSON reader allows 128. Fewer would mean more components, which are slow to expand.

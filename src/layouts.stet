@@ -11,7 +11,7 @@ pub data NestedRow {
   owner: Text,  // the component or the layout that defines it
   parent: Parent?,
   child_names: List<Text>,
-  row: ResponsiveRow,
+  row: Frozen<ResponsiveRow>,
 }
 
 // A customer's layout, or a component that has the whole screen to itself. Each row comes before

@@ -5,7 +5,7 @@ fn between(min: Pixels, max: Pixels) -> ResponsiveChild {
 }
 
 fn nested_in(parent: Parent?, row: ResponsiveRow) -> NestedRow {
-  NestedRow { path: "", owner: "", parent, child_names: [], row }
+  NestedRow { path: "", owner: "", parent, child_names: [], row: Frozen.of(row) }
 }
 
 fn places_at(layout: Layout, screen_width: Pixels) -> List<(Size, Int, Pixels)> {
