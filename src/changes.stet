@@ -357,7 +357,7 @@ spec fn is_compared(
   found: [Change],
   entry: ScreenPlace?,
 ) -> Bool {
-  place = in_row else return entry is none and not has_move(found, child)
+  place = in_row else return entry is none and found.size > 0 and not has_move(found, child)
   on_screen = entry else return false
   on_screen.before.units == holder.before.units + hundredths(box.x)
     and on_screen.after == holder.after + place.x

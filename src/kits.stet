@@ -5,7 +5,7 @@ import json { Json }
 import ./responsive_rows { GoesBy, ResponsiveRow, RowBreakpoint }
 import ./layouts { Layout, NestedRow, Parent }
 import ./legacy { OldKit }
-import ./responsive_children { ChildBreakpoint, ChildValues, ResponsiveChild }
+import ./responsive_children { ChildBreakpoint, ChildValues, ResponsiveChild, is_consistent_in }
 import ./sharing { Pixels, Weight, max_number }
 
 // This is Python's limit on recursion, so the old module has never measured anything deeper.
@@ -86,7 +86,8 @@ spec fn is_as_written(resolved: ResponsiveChild, child: ChildJson) -> Bool {
 }
 
 fn ChildJson.resolve(self, path: Str) -> ResponsiveChild {
-  claim if @at.is_empty() { succeeds == (@min <= (@basis else @min) <= @max) }
+  spec written = ChildValues { min: @min, basis: @basis, max: @max, grow: @grow, shrink: @shrink }
+  claim succeeds == (written.is_consistent() and is_consistent_in(written, @at, 0, 1_000_000_000))
   claim if succeeds { is_as_written(result, self) }
 
   own = ChildValues { min: @min, basis: @basis, max: @max, grow: @grow, shrink: @shrink }
@@ -159,6 +160,7 @@ fn resolve_gap(gap: Text?, old_kit: OldKit, path: Str) -> Pixels? {
 fn RowJson.resolve(self, old_kit: OldKit, path: Str) -> ResponsiveRow {
   claim if succeeds {
     result.wraps == @wrap
+      and result.goes_by == @goes_by
       and result.children.size == @children.size
       and every i, child in @children { is_as_written(result.children[i], child) }
   }

@@ -1,6 +1,7 @@
 // Measures nested rows at one screen width.
 import ./responsive_rows { ResponsiveRow, RowInForce }
 import ./lines { Line, Sizing }
+import ./rows { Row }
 import ./sharing { Pixels }
 
 // The child that holds a row, by positions in `Layout.rows` and in that row's children.
@@ -101,10 +102,23 @@ proof fn joined_lines_match(fitted: [Line]) {
   if fitted.size > 0 { joined_lines_match(fitted[..fitted.size - 1]) }
 }
 
+spec fn skips_hidden(places: [Place?], children: [Sizing?]) -> Bool {
+  places.size == children.size
+    and every i, child in children { (places[i] is none) == (child is none) }
+}
+
 // Gives each child that isn't hidden the next of `places`.
 fn match_to_children(places: [Place], children: [Sizing?]) -> List<Place?> {
+  proved require places.size == children.filter_map(child => child).size
+  claim result.filter_map(place => place) == places
+  claim skips_hidden(result, children)
+
   var matched = List<Place?>(), next = 0
-  for child in children {
+  for at, child in children {
+    invariant next == children[..at].filter_map(c => c).size and next <= places.size
+    invariant matched.filter_map(place => place) == places[..next]
+    invariant skips_hidden(matched, children[..at])
+
     if child is none {
       matched.push(none)
     } else {
@@ -122,6 +136,7 @@ fn measure_row(in_force: RowInForce, width: Pixels) -> MeasuredRow {
   claim result.width == width and result.gap == row.gap and result.lines == row.lay_out(width)
   claim is_placed(shown, result.lines, row.gap)
   claim keeps_limits_and_twins(shown, row.children)
+  claim skips_hidden(result.places, in_force.children)
 
   fitted = in_force.without_hidden().lay_out(width)
   proof joined_lines_match(fitted)
@@ -132,13 +147,22 @@ fn measure_row(in_force: RowInForce, width: Pixels) -> MeasuredRow {
 // Returns the measurements of each of `rows`, or none for one that's inside a hidden child.
 pub fn Layout.measure(self, screen_width: Pixels) -> List<MeasuredRow?> {
   claim result.size == @rows.size
+
+  // Rule 13 of NOTES.md.
   claim every i, entry in result {
     if entry is some(measured) {
-      row = @rows[i].row.at(@rows[i].row.deciding_width(screen_width, measured.width))
-        .without_hidden()
+      written = @rows[i].row
+      in_force = written.at(if written.goes_by == :row { measured.width } else { screen_width })
+      row = Row {
+        children: in_force.children.filter_map(child => child),
+        gap: in_force.gap,
+        wraps: in_force.wraps,
+      }
+
       shown = measured.places.filter_map(place => place)
       measured.gap == row.gap
         and measured.lines == row.lay_out(measured.width)
+        and skips_hidden(measured.places, in_force.children)
         and is_placed(shown, measured.lines, row.gap)
         and keeps_limits_and_twins(shown, row.children)
     }

@@ -18,8 +18,10 @@ pub table Fault | message: Str {
   basis_outside | "basis isn't between min and max"
 }
 
+pub spec fn ChildValues.is_consistent(self) -> Bool { @min <= (@basis else @min) <= @max }
+
 fn ChildValues.fault(self) -> Fault? {
-  claim (result is none) == (@min <= (@basis else @min) <= @max)
+  claim (result is none) == @is_consistent()
 
   if @min > @max { return :min_above_max }
   if @min <= (@basis else @min) <= @max { none } else { :basis_outside }
@@ -51,20 +53,49 @@ fn ChildValues.overridden_by(self, breakpoint: ChildBreakpoint) -> ChildValues {
   }
 }
 
+// Each field comes from the last breakpoint that covers the width and sets it, or else from `own`.
+pub spec fn in_force(own: ChildValues, breakpoints: [ChildBreakpoint], width: Int) -> ChildValues {
+  last = breakpoints.last() else return own
+  earlier = in_force(own, breakpoints[..breakpoints.size - 1], width)
+  if width < last.from or width > last.to { return earlier }
+  ChildValues {
+    min: last.min else earlier.min,
+    basis: last.basis else earlier.basis,
+    max: last.max else earlier.max,
+    grow: last.grow else earlier.grow,
+    shrink: last.shrink else earlier.shrink,
+    is_hidden: last.hidden else earlier.is_hidden,
+  }
+}
+
 fn values_at(own: ChildValues, breakpoints: [ChildBreakpoint], width: Pixels) -> ChildValues {
+  claim result == in_force(own, breakpoints, width)
+
   var values = own
-  for breakpoint in breakpoints {
+  for at, breakpoint in breakpoints {
+    invariant values == in_force(own, breakpoints[..at], width)
+
     if breakpoint.covers(width) { values = values.overridden_by(breakpoint) }
   }
 
   values
 }
 
+spec fn agree(a: [ChildBreakpoint], b: [ChildBreakpoint], first: Int, last: Int) -> Bool {
+  every own: ChildValues {
+    every width in first..=last { in_force(own, a, width) == in_force(own, b, width) }
+  }
+}
+
 // Returns breakpoints that give the same values from `first` to `last`. Neighbors that cover all of
 // those widths are joined, so there are at most about two for each that starts or ends among them.
 fn condense(breakpoints: [ChildBreakpoint], first: Pixels, last: Pixels) -> List<ChildBreakpoint> {
+  claim agree(result, breakpoints, first, last)
+
   var kept = List<ChildBreakpoint>()
-  for later in breakpoints {
+  for at, later in breakpoints {
+    invariant agree(kept, breakpoints[..at], first, last)
+
     if later.to < first or later.from > last { continue }
     if edit kept.last() is some(earlier)
         and earlier.spans(first, last)
@@ -97,11 +128,52 @@ fn ChildBreakpoint.overridden_by(self, later: ChildBreakpoint) -> ChildBreakpoin
 // `width` is the narrowest that has the fault, or none if it's in the child's own fields.
 pub data Contradiction { fault: Fault, width: Pixels? }
 
+pub spec fn is_consistent_in(
+  own: ChildValues,
+  breakpoints: [ChildBreakpoint],
+  first: Int,
+  last: Int,
+) -> Bool {
+  every width in first..=last { in_force(own, breakpoints, width).is_consistent() }
+}
+
+spec fn is_narrowest_fault(
+  own: ChildValues,
+  breakpoints: [ChildBreakpoint],
+  first: Int,
+  width: Int,
+) -> Bool {
+  first <= width
+    and is_consistent_in(own, breakpoints, first, width - 1)
+    and not in_force(own, breakpoints, width).is_consistent()
+}
+
+proof fn nothing_changes(own: ChildValues, breakpoints: [ChildBreakpoint], first: Int, last: Int) {
+  require every breakpoint in breakpoints { breakpoint.from <= first and last <= breakpoint.to }
+  claim every width in first..=last {
+    in_force(own, breakpoints, width) == in_force(own, breakpoints, first)
+  }
+
+  if breakpoints.size > 0 {
+    nothing_changes(own, breakpoints[..breakpoints.size - 1], first, last)
+  }
+}
+
 // Halves the range until nothing changes inside it. Trying each breakpoint's ends in turn would
 // take time in proportion to the square of their number.
 fn check_widths(own: ChildValues, breakpoints: [ChildBreakpoint], first: Pixels, last: Pixels) {
+  proved require first <= last
+  decreases last - first
+  claim if succeeds { is_consistent_in(own, breakpoints, first, last) }
+  claim if fails Contradiction(found) {
+    found.width is some(width)
+      and width <= last
+      and is_narrowest_fault(own, breakpoints, first, width)
+  }
+
   kept = condense(breakpoints, first, last)
   if kept.all(breakpoint => breakpoint.spans(first, last)) {
+    proof nothing_changes(own, kept, first, last)
     if values_at(own, kept, first).fault() is some(fault) {
       fail Contradiction { fault, width: first }
     }
@@ -117,18 +189,46 @@ pub type ResponsiveChild {
   pub readonly own: ChildValues,
   pub readonly breakpoints: List<ChildBreakpoint>,
 }
+  // Rule 14 of NOTES.md.
+  claim every width: Pixels { in_force(@own, @breakpoints, width).is_consistent() }
 
 pub fn ResponsiveChild.new(
   own: ChildValues,
   breakpoints: [ChildBreakpoint] = [],
 ) -> ResponsiveChild {
+  claim if succeeds {
+    result.own == own and result.breakpoints == breakpoints and own.is_consistent()
+  }
+
+  claim if fails Contradiction(found) {
+    match found.width {
+      some(width) => is_narrowest_fault(own, breakpoints, 0, width)
+      none => not own.is_consistent()
+    }
+  }
+
   if own.fault() is some(fault) { fail Contradiction { fault, width: none } }
   check_widths(own, breakpoints, 0, max_number)
   ResponsiveChild { own, breakpoints }
 }
 
+pub spec fn ResponsiveChild.is_hidden_at(self, width: Int) -> Bool {
+  in_force(@own, @breakpoints, width).is_hidden
+}
+
+pub spec fn ResponsiveChild.is_sized_at(self, width: Int, entry: Sizing?) -> Bool {
+  values = in_force(@own, @breakpoints, width)
+  sizing = entry else return values.is_hidden
+  not values.is_hidden
+    and (sizing.min, sizing.basis, sizing.max)
+      == (values.min, values.basis else values.min, values.max)
+    and (sizing.grow, sizing.shrink) == (values.grow, values.shrink)
+}
+
 // Returns none if the child is hidden.
 pub fn ResponsiveChild.at(self, width: Pixels) -> Sizing? {
+  claim @is_sized_at(width, result)
+
   ChildValues { min, basis, max, grow, shrink, is_hidden } = values_at(@own, @breakpoints, width)
   if is_hidden { return none }
   Sizing { min, basis: basis else min, max, grow, shrink }

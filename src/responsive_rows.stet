@@ -33,6 +33,12 @@ pub fn RowInForce.without_hidden(self) -> Row {
 }
 
 pub fn ResponsiveRow.at(self, width: Pixels) -> RowInForce {
+  spec covering = @breakpoints.filter(breakpoint => breakpoint.from <= width <= breakpoint.to)
+  claim result.gap == (covering.filter_map(breakpoint => breakpoint.gap).last() else @gap)
+  claim result.wraps == (covering.filter_map(breakpoint => breakpoint.wraps).last() else @wraps)
+  claim result.children.size == @children.size
+  claim every i, child in @children { child.is_sized_at(width, result.children[i]) }
+
   var gap = @gap, wraps = @wraps
   for breakpoint in @breakpoints {
     if breakpoint.from <= width <= breakpoint.to {
