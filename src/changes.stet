@@ -62,6 +62,8 @@ fn compare_child(
       }
   }
 
+  claim every change in result.shifts { child_of(change) == child and is_about(change, box, place) }
+
   width = Change { quantity: :width(child), before: :reported(box.width), after: place.width }
   in_row = if place.line == 0 {
     Change { quantity: :x(child), before: :reported(box.x), after: place.x }
@@ -142,6 +144,11 @@ fn compare_row(
     }
   }
 
+  claim are_about_own(result.shifts, before, after)
+  claim every child, place in after.places {
+    if place is none { hides(result.shifts, child) }
+  }
+
   var shifts = List<Change>(), on_screen = List<ScreenPlace?>()
   for child, entry in after.places {
     invariant on_screen.size == child
@@ -155,6 +162,11 @@ fn compare_row(
 
     invariant every change in shifts {
       if change.quantity is :screen_x(c) { is_screen_shift(change, on_screen[c], tolerance) }
+    }
+
+    invariant are_about_own(shifts, before, after)
+    invariant every c in 0..child {
+      if after.places[c] is none { hides(shifts, c) }
     }
 
     if entry is some(place) {
@@ -207,6 +219,9 @@ pub fn Snapshot.shifts(self, tolerance: Pixels) -> List<List<Change>> {
     }
   }
 
+  // A child is compared with its own old measurements. One that's hidden is noted for just that.
+  claim every row, found in result { @is_matched(row, found) }
+
   var found = List<List<Change>>(), on_screen = List<List<ScreenPlace?>>()
   for row, nested in @rows {
     invariant found.size == row and on_screen.size == row
@@ -248,16 +263,20 @@ pub fn Snapshot.shifts(self, tolerance: Pixels) -> List<List<Change>> {
       }
     }
 
+    invariant every r, shifts in found { @is_matched(r, shifts) }
+
     holder: ScreenPlace? = match nested.parent {
       some(parent) => on_screen[parent.row][parent.child]
       none => screen_edge
     }
 
-    compared = if holder is some(place) {
-      after = @after[row] else panic("a row is measured if the child that holds it is")
-      compare_row(@before[row], after, place, tolerance)
-    } else {
-      ComparedRow { shifts: [], on_screen: List.filled(@before[row].boxes.size, none) }
+    compared = match (holder, @after[row]) {
+      (some(place), some(after)) => compare_row(@before[row], after, place, tolerance)
+      (none, none) => ComparedRow {
+        shifts: [],
+        on_screen: List.filled(@before[row].boxes.size, none),
+      }
+      else => panic("a row is measured exactly if the child that holds it is")
     }
 
     found.push(compared.shifts)
@@ -288,6 +307,47 @@ spec fn Snapshot.is_steady(self, row: Int, child: Int, tolerance: Int) -> Bool {
   place.line == 0
     and not (F64(place.width) - box.width).abs() > F64(tolerance)
     and (100 * @new_screen_x(row, child) - @old_screen_x(row, child)).abs() <= 100 * tolerance
+}
+
+// A row that isn't measured is inside a hidden child, and has no shifts.
+spec fn Snapshot.is_matched(self, row: Int, found: [Change]) -> Bool {
+  before = @before.get(row) else return false
+  entry = @after.get(row) else return false
+  after = entry else return found.size == 0
+  are_about_own(found, before, after) and every child, place in after.places {
+    if place is none { hides(found, child) }
+  }
+}
+
+spec fn are_about_own(found: [Change], before: OldRow, after: MeasuredRow) -> Bool {
+  every change in found {
+    if child_of(change) is some(child) {
+      child < before.boxes.size == after.places.size
+        and is_about(change, before.boxes[child], after.places[child])
+    }
+  }
+}
+
+spec fn child_of(change: Change) -> Size? {
+  match change.quantity {
+    :hidden(child) | :line(child) | :width(child) | :x(child) | :screen_x(child) => child
+    :spare | :overflow => none
+  }
+}
+
+spec fn is_about(change: Change, box: OldBox, entry: Place?) -> Bool {
+  place = entry else return change.quantity is :hidden(_)
+  match change.quantity {
+    :line(_) => change.after == place.line
+    :width(_) => identical(change.before, :reported(box.width)) and change.after == place.width
+    :x(_) => identical(change.before, :reported(box.x)) and change.after == place.x
+    :screen_x(_) => true  // Its positions have a claim of their own.
+    :hidden(_) | :spare | :overflow => false
+  }
+}
+
+spec fn hides(found: [Change], child: Int) -> Bool {
+  any change in found { change.quantity is :hidden(noted) and noted == child }
 }
 
 // A child's own `x` plus that of every child that holds it, in hundredths of a pixel.

@@ -172,6 +172,12 @@ pub fn Layout.measure(self, screen_width: Pixels) -> List<MeasuredRow?> {
     has_parents_width(measured, @rows[i], result[..i], screen_width)
   }
 
+  claim if every entry in result {
+    entry is some(row) and every place in row.places { place is not none }
+  } {
+    @hides_nothing(result, screen_width)
+  }
+
   claim terminates
 
   var measured = List<MeasuredRow?>()
@@ -201,4 +207,13 @@ spec fn has_parents_width(
   if parent.row >= earlier.size { return false }
   outer = earlier[parent.row] else return measured is none
   parent.child < outer.places.size and measured?.width == outer.places[parent.child]?.width
+}
+
+// This asks the kit's own breakpoints, and takes only each row's width from `measured`.
+pub spec fn Layout.hides_nothing(self, measured: [MeasuredRow?], screen_width: Int) -> Bool {
+  every i, nested in @rows {
+    measured.get(i) is some(some(row)) and every child in nested.row.children {
+      not child.is_hidden_at(if nested.row.goes_by == :row { row.width } else { screen_width })
+    }
+  }
 }

@@ -40,6 +40,13 @@ pub fn compare(layout: Layout, old_kit: OldKit, sweep: Sweep) -> Comparison {
     }
   }
 
+  // Nobody is told that a layout doesn't shift where the kit hides a child in it.
+  claim if succeeds {
+    every width in sweep.from..=sweep.to {
+      result.screen_widths.has(width) or layout.hides_nothing(layout.measure(width), width)
+    }
+  }
+
   var screen_widths = WidthSet()
   var by_row = layout.rows.map(_ => Map<(Quantity, Bool), Shift>())
   paths = layout.rows.map(nested => nested.path)
