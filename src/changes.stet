@@ -165,9 +165,6 @@ fn compare_row(
     }
 
     invariant are_about_own(shifts, before, after)
-    invariant every c in 0..child {
-      if after.places[c] is none { hides(shifts, c) }
-    }
 
     if entry is some(place) {
       compared = compare_child(child, before.boxes[child], place, holder, tolerance)

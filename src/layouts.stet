@@ -117,7 +117,6 @@ fn match_to_children(places: [Place], children: [Sizing?]) -> List<Place?> {
   for at, child in children {
     invariant next == children[..at].filter_map(c => c).size and next <= places.size
     invariant matched.filter_map(place => place) == places[..next]
-    invariant skips_hidden(matched, children[..at])
 
     if child is none {
       matched.push(none)

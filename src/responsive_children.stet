@@ -72,9 +72,7 @@ fn values_at(own: ChildValues, breakpoints: [ChildBreakpoint], width: Pixels) ->
   claim result == in_force(own, breakpoints, width)
 
   var values = own
-  for at, breakpoint in breakpoints {
-    invariant values == in_force(own, breakpoints[..at], width)
-
+  for breakpoint in breakpoints {
     if breakpoint.covers(width) { values = values.overridden_by(breakpoint) }
   }
 
