@@ -33,10 +33,10 @@ Rules 1 to 7 are about the values in force, and the children that aren't hidden.
 16. Where a child is hidden, nothing else is noted about it, or about any row or child inside it.
 
 ## Other rules
-- Siblings are identically configured if their `min`, `basis`, `max`, `grow` and `shrink` are the
-  same, whatever is inside them. They match across wrapped lines, and take the width that the
-  tightest line gives them. So a card that's alone on the last line keeps the width of those above
-  it, and the rest of its line is spare room.
+- Siblings are identically configured if their `min`, `basis`, `max`, `grow` and `shrink` in force
+  are the same, whatever is inside them. They match across wrapped lines, and take the width that
+  the tightest line gives them. So a card that's alone on the last line keeps the width of those
+  above it, and the rest of its line is spare room.
 - That width is in whole pixels, and the other children on a line make up for its rounding. So one
   that's beside many identical siblings can get several pixels narrower as the screen gets wider.
 - A row wraps only when its children can't shrink to fit. So unlike in CSS, children with a `basis`

@@ -45,6 +45,7 @@ deeply nested rows, and so pass a small tolerance.
 
 **measure** prints the new measurements as CSV, with a record for each child at each screen width.
 `spare` and `overflow` are for the child's whole line, and `x` is from the left edge of its row.
+A row with no children to show has one record, with its last three cells empty.
 
     screen_width,row,row_width,gap,line,spare,overflow,child,x,width
     400,toolbar,400,8,1,0,0,logo,0,82
@@ -58,6 +59,8 @@ at 16 px to the rem) or to other names. `components` and the customers' `layouts
 | `children` | its children, from left to right | required |
 | `gap` | a length or a spacing name, to go between children | `"0px"` |
 | `wrap` | whether children that don't fit go on another line | `true` |
+| `at` | its breakpoints | none |
+| `by` | whose width its breakpoints and its children's go by: `"screen"` or `"row"` | `"screen"` |
 
 | A child's field | Meaning | Default |
 |-|-|-|
@@ -65,6 +68,7 @@ at 16 px to the rem) or to other names. `components` and the customers' `layouts
 | `min`, `max` | its limits, in whole pixels | 0, no limit |
 | `basis` | its width before it grows or shrinks | `min` |
 | `grow`, `shrink` | its whole-number weight in sharing extra or missing room | 1 |
+| `at` | its breakpoints | none |
 | `row` or `use` | a row to put inside it, or the name of a component | neither |
 
 Siblings with the same `min`, `max`, `basis`, `grow` and `shrink` match to within a pixel, even on
@@ -73,8 +77,60 @@ line with room to spare, if such a sibling is squeezed on another line. Give it 
 that.
 
 A kit may have at most 100,000 children. That counts those of every component and every layout, at
-every depth, with a used component's children counted again at each use. Both commands refuse a
-larger kit, and exit with 2.
+every depth, hidden or not, with a used component's children counted again at each use. Both
+commands refuse a larger kit, and exit with 2.
+
+## Breakpoints
+A breakpoint changes a row or a child at the widths `from` to `to`, both included. They default to 0
+and no limit. This kit, example/breakpoints.json, narrows the menu on tablets. On phones it drops
+the menu and tightens the gap:
+
+    {
+      "spacing": { "sm": "0.5rem", "md": "1rem" },
+      "layouts": {
+        "bakery": {
+          "gap": "md",
+          "at": [{ "to": 599, "gap": "sm" }],
+          "children": [
+            {
+              "name": "menu", "min": 180, "grow": 0,
+              "at": [{ "to": 899, "min": 120 }, { "to": 599, "hidden": true }]
+            },
+            { "name": "cakes" },
+            { "name": "cart", "min": 100, "grow": 0 }
+          ]
+        }
+      }
+    }
+
+`tmp/widths measure example/breakpoints.json --from 599 --to 600` prints:
+
+    screen_width,row,row_width,gap,line,spare,overflow,child,x,width
+    599,bakery,599,8,1,0,0,cakes,0,491
+    599,bakery,599,8,1,0,0,cart,499,100
+    600,bakery,600,16,1,0,0,menu,0,120
+    600,bakery,600,16,1,0,0,cakes,136,348
+    600,bakery,600,16,1,0,0,cart,500,100
+
+- A row's breakpoint may set `gap` and `wrap`. A child's may set `min`, `max`, `basis`, `grow`,
+  `shrink` and `hidden`, which is allowed only there.
+- Every breakpoint that covers the width applies, field by field, and a later one wins. If no
+  `basis` is given at that width, it's the `min` in force. Siblings match by their values in force.
+- The width is the screen's. For a component that goes in both sidebars and main columns, give its
+  row `"by": "row"`. Then its breakpoints, and its own children's, go by that row's width. Rows
+  inside it don't inherit `by`.
+- A hidden child takes no room and no gap. `measure` has no record for it, or for anything in it.
+
+The old module ignores breakpoints, so `compare` notes what they change like any other change. Being
+hidden is a shift whatever the tolerance. At those screen widths nothing else is noted about the
+child, or about anything inside it:
+
+    - `menu` is hidden at 320–599.
+
+Whatever `--from` and `--to` are, both commands refuse a kit if a breakpoint's `from` is above its
+`to`, or if a child's limits in force contradict each other at any width, even one where it's
+hidden. The message has the narrowest, as in "page/menu: min is above max at width 2560". A child's
+own fields have to be valid by themselves too.
 
 ## What's proved
 For every row at every width, whenever the calculation returns (`Row.lay_out`, in src/rows.stet):
@@ -93,24 +149,33 @@ For every row at every width, whenever the calculation returns (`Row.lay_out`, i
 
 For nested rows, whenever the calculation returns (`Layout.measure`, in src/layouts.stet):
 - The outer row has the screen's width, and an inner row has the width of the child that holds it.
-- The places that both commands read have those widths and lines, one for each child, in order.
+- A row is laid out exactly as if it had been written with the values in force and without its
+  hidden children, going by the screen's width or by its own.
+- The places that both commands read have those widths and lines, in order. A child has one exactly
+  if it isn't hidden, or inside one that is.
 - Each line's first child is at `x` = 0, and each other is one gap after the child before it.
 
 Both calculations are proved never to loop forever.
 
 For each row that's read from a kit (`RowJson.resolve`, in src/kits.stet):
-- It keeps its `wrap`, and its children in order, each with the limits, basis and weights that were
-  decoded for it.
-- The check on a child's limits refuses them only if they contradict each other.
+- It keeps its `wrap` and `by`, and its children in order, each with the limits, basis, weights and
+  breakpoints that were decoded for it.
+- No child has contradictory limits in force at any width.
+- The check on a child's limits refuses them only if they contradict each other, by themselves or at
+  some width. The width that it finds is the narrowest.
 
 A kit is found too large only if it has more than 100,000 children (`KitJson.check_size`, in
 src/kits.stet).
 
 For a layout's comparison with the old module (`compare`, in src/shifts.stet):
-- At each screen width in the range that isn't listed as shifting, no child wraps, and no child's
-  width or position on the screen changes by more than the tolerance, however deep it is.
+- At each screen width in the range that isn't listed as shifting, no child is hidden or wraps, and
+  no child's width or position on the screen changes by more than the tolerance, however deep it is.
 
 At any one screen width of that comparison (`Snapshot.shifts`, in src/changes.stet):
+- A change in a child's width or `x` has the old and new values of that same child, whichever
+  siblings are hidden.
+- In a row that's shown, a child is found to be hidden exactly if it has no place, and then nothing
+  else is found about it. Nothing is found in a row that isn't shown.
 - A move on the screen is never found for a child if it, or one that holds it, is also found to wrap
   or move.
 - A move on the screen has the child's old and new positions, and they're more than the tolerance
@@ -126,8 +191,10 @@ as this program. If one of these fails, the command panics and exits with 101.
 ## What's only tested
 - That it's the tightest line that sets the width of identical siblings on different lines. The
   test allows several pixels of rounding for each child on the line.
-- Decoding a kit, its defaults and refusals, and which child holds which row. `measure`'s whole
-  output is compared with what generated kits mean (src/drawn_kits.tests).
+- Decoding a kit, its defaults and refusals, reading a row's own breakpoints, and which child holds
+  which row. `measure`'s whole output is compared with what generated kits mean, with and without
+  breakpoints (src/drawn_kits.tests).
+- That very many breakpoints are quick to read (test/many_breakpoints.py).
 - That every shift gets its note, that the other notes are right, that only widths with a shift are
   listed, and collecting and writing the notes. `compare`'s whole output and its exit code are
   compared with a plain model's on the same kits (src/model_notes.tests).
