@@ -1,6 +1,6 @@
 // Measures nested rows at one screen width.
-import ./responsive_rows { ResponsiveRow, RowInForce }
 import ./lines { Line, Sizing }
+import ./responsive_rows { ResponsiveRow, RowInForce }
 import ./rows { Row }
 import ./sharing { Pixels }
 

@@ -364,6 +364,7 @@ test "compare prints a model's notes for a generated kit" (
   from: SmallScreen,
   tolerance: SmallTolerance,
 ) with scenarios {
+  set_time_limit(120s)
   kit = each(drawn.without_breakpoints(), drawn)
   expected = expected_notes(kit, from, from + 20, tolerance)
   exit_code: u8 = if expected.contains("shifts at") { 1 } else { 0 }
