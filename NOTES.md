@@ -1,7 +1,10 @@
 # Notes
 
 ## Open questions
-None.
+- Should the child that `odd_pixels` names still count as identical to its siblings? The ticket
+  gives it all the odd pixels, but SPEC.md keeps identical siblings within a pixel (rule 3), and the
+  ticket doesn't lift that. So for now it does count: of four identical children with 3 px to share,
+  the named one gets 1, and the row can still shiver. Likewise it stops at its limits (rule 2).
 
 ## Rules that must always hold
 Rules 1 to 7 are about the values in force, and the children that aren't hidden.
@@ -14,7 +17,7 @@ Rules 1 to 7 are about the values in force, and the children that aren't hidden.
    full line. Nothing overflows that could shrink or wrap.
 5. Wrapping never loses, repeats or reorders a child, and each line holds as many as fit.
 6. The children on a line grow or shrink in proportion to their weights, to within a pixel, except
-   where a limit or rule 3 stops one.
+   where a limit or rule 3 stops one, and except for a child that takes its row's odd pixels.
 7. An inner row has the width of the child that holds it.
 8. A named spacing value means what it meant in the old module.
 9. The change notes list every screen width in the range at which a layout shifts, and no other.
@@ -31,6 +34,12 @@ Rules 1 to 7 are about the values in force, and the children that aren't hidden.
 15. `compare` always compares a child with its own old measurements, and never says that a layout
     doesn't shift at a width where a child in it is hidden.
 16. Where a child is hidden, nothing else is noted about it, or about any row or child inside it.
+17. If a row is on one line, and the child that its `odd_pixels` names is shown and has a weight in
+    the direction that the row stretches, each other child grows or shrinks by its exact share with
+    the fraction dropped. The named child takes what's left, as far as rules 2 and 3 allow.
+    Otherwise the row is measured as if it named no child.
+18. Naming a child never changes that row's line breaks, spare room or overflow, and changes no
+    other child of that row by more than a pixel in width.
 
 ## Other rules
 - Siblings are identically configured if their `min`, `basis`, `max`, `grow` and `shrink` in force
@@ -43,7 +52,11 @@ Rules 1 to 7 are about the values in force, and the children that aren't hidden.
   and no `min` shrink to nothing before they wrap.
 - Missing room is shared by `shrink` alone. Unlike in CSS, it isn't scaled by `basis`.
 - Children start at the left, so spare room and overflow are at the right. Odd pixels are spread
-  along the line.
+  along the line, unless rule 17 applies.
+- A child's exact share includes its part of what its siblings' limits turn down.
+- A named child that can't take all the odd pixels takes those of the leftmost children first, and
+  the rest stay where they'd be if no child were named. If it has an identical sibling, it goes at
+  most one pixel past its own exact share with the fraction dropped.
 - A shift is a change of more than the tolerance in a child's width, its position in its own row or
   on the screen, or the row's spare room or overflow.
 - A child's old position on the screen is added up in exact hundredths, from each `x` as the old
