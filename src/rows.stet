@@ -1,9 +1,15 @@
 // Lays out a row, on as many lines as it needs.
 import ./lines { Line, Sizing, accounts_for, is_within_limits, needed_width, twins_match }
+import ./odd_pixels
 import ./sharing { Pixels }
 import ./twins { has_own_share, sets_width }
 
-pub data Row { children: List<Sizing>, gap: Pixels = 0, wraps: Bool = true }
+pub data Row {
+  children: List<Sizing>,
+  gap: Pixels = 0,
+  wraps: Bool = true,
+  odd_pixels: Size? = none,  // the position of the child that takes them
+}
 
 // Whether the line `group` can't also hold the first child of the next line.
 spec fn is_filled(group: [Sizing], next: [Sizing], gap: Int, width: Int) -> Bool {
@@ -86,5 +92,7 @@ pub fn Row.lay_out(self, width: Pixels) -> List<Line> {
 
   claim terminates
 
-  twins.fit_together(@break_lines(width), @gap, width)
+  fitted = twins.fit_together(@break_lines(width), @gap, width)
+  if @odd_pixels is some(named) and fitted is [line] { return [odd_pixels.gather(line, named)] }
+  fitted
 }

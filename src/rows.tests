@@ -84,3 +84,10 @@ test "a child can only grow by taking from one that's no more stretched" (
     }
   }
 }
+
+test "a named child takes the odd pixels only if its row is on one line" {
+  children = [80, 200, 140, 96].map(min => Sizing { min: Pixels(min), basis: Pixels(min) })
+  row = Row { children, gap: 8, odd_pixels: 2 }
+  expect widths(row, 543) == [[80, 200, 143, 96]]
+  expect widths(row, 539) == [[114, 235, 174], [539]]
+}
