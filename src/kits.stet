@@ -30,6 +30,7 @@ data RowJson {
   wrap: Bool = true,
   goes_by: GoesBy = :screen,
   at: List<RowBreakpointJson> = [],
+  odd_pixels: Text?,
   children: List<ChildJson>,
 }
 
@@ -181,7 +182,19 @@ fn RowJson.resolve(self, old_kit: OldKit, path: Str) -> ResponsiveRow {
     wraps: written.wrap,
   })
 
-  ResponsiveRow { children, gap, wraps: @wrap, goes_by: @goes_by, breakpoints: resolved }
+  odd_pixels = @odd_pixels.map(name => {
+    @children.find_where(child => child.name == name)
+      else fail invalid(path, "no child is named {name}")
+  })
+
+  ResponsiveRow {
+    children,
+    gap,
+    wraps: @wrap,
+    goes_by: @goes_by,
+    breakpoints: resolved,
+    odd_pixels,
+  }
 }
 
 type ChildCount = Int where 0 <= it <= max_children

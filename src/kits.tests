@@ -129,6 +129,7 @@ test "a row's breakpoint is refused for a field that's unknown, null or out of r
     `"min": 1`,
     `"hidden": true`,
     `"by": "row"`,
+    `"odd_pixels": "a"`,
     `"from": null`,
     `"to": null`,
     `"gap": null`,
@@ -156,6 +157,18 @@ test "a row goes by the screen or by itself, and by nothing else" {
   for value in [`"Row"`, `"parent"`, "null", "1", `{"row": []}`, `{"row": null}`] {
     expect row_refusal(`"by": ` + value).starts_with(`"layouts.page.by`)
   }
+}
+
+test "odd_pixels is text, and the name of one of the row's own children" {
+  for value in ["null", "0", "true", `["a"]`, "\{}"] {
+    expect row_refusal(`"odd_pixels": ` + value).starts_with(`"layouts.page.odd_pixels"`)
+  }
+
+  expect row_refusal(`"odd_pixels": ""`) == "page: no child is named "
+  expect child_refusal(`{"name": "a", "row": {"odd_pixels": "a", "children": [{"name": "A"}]}}`)
+    == "bar/a: no child is named a"
+  expect child_refusal(`{"name": "a", "odd_pixels": "a"}`)
+    .starts_with(`"components.bar.children[0].odd_pixels"`)
 }
 
 test "names have to make paths that can be told apart" {

@@ -16,6 +16,7 @@ pub data ResponsiveRow {
   wraps: Bool = true,
   goes_by: GoesBy = :screen,
   breakpoints: List<RowBreakpoint> = [],
+  odd_pixels: Size? = none,  // the position of the child that takes them
 }
 
 pub fn ResponsiveRow.deciding_width(self, screen_width: Pixels, row_width: Pixels) -> Pixels {
@@ -26,10 +27,16 @@ pub fn ResponsiveRow.deciding_width(self, screen_width: Pixels, row_width: Pixel
 }
 
 // A child that's hidden is none.
-pub data RowInForce { children: List<Sizing?>, gap: Pixels, wraps: Bool }
+pub data RowInForce { children: List<Sizing?>, gap: Pixels, wraps: Bool, odd_pixels: Size? }
 
 pub fn RowInForce.without_hidden(self) -> Row {
-  Row { children: @children.filter_map(child => child), gap: @gap, wraps: @wraps }
+  odd_pixels: Size? = if @odd_pixels is some(named) and @children[named] is not none {
+    @children[..named].count(child => child is not none)
+  } else {
+    none
+  }
+
+  Row { children: @children.filter_map(child => child), gap: @gap, wraps: @wraps, odd_pixels }
 }
 
 pub fn ResponsiveRow.at(self, width: Pixels) -> RowInForce {
@@ -46,5 +53,10 @@ pub fn ResponsiveRow.at(self, width: Pixels) -> RowInForce {
     }
   }
 
-  RowInForce { children: @children.map(child => child.at(width)), gap, wraps }
+  RowInForce {
+    children: @children.map(child => child.at(width)),
+    gap,
+    wraps,
+    odd_pixels: @odd_pixels,
+  }
 }
