@@ -68,9 +68,15 @@ data DrawnRow {
   goes_by: By?,
   at: [DrawnRowOverride?; 2],
   slots: [DrawnChild?; 6],
+  odd_pixels: u8?,  // counts round and round the children
 }
 
 fn DrawnRow.children(self) -> List<DrawnChild> { @slots.filter_map(slot => slot) }
+
+fn DrawnRow.named_child(self) -> Int? {
+  count = @children().size
+  if count == 0 { none } else { Int(try @odd_pixels) % count }
+}
 
 // The layout `page` and two components, from the outside in.
 pub data DrawnKit { levels: [DrawnRow; 3] }
@@ -154,6 +160,7 @@ fn DrawnKit.row_json(self, level: Int) -> Text {
   })
 
   var fields = field("by", row.goes_by.map(choice => "\"{choice.name}\"")) + at_field(breakpoints)
+  fields.append(field("odd_pixels", row.named_child().map(index => "\"c{index}\"")))
   fields.push("\"children\": [{children.join(", ")}]")
   "\{{row.gap.field}{wrap}{fields.join(", ")}}"
 }
@@ -201,7 +208,8 @@ fn DrawnKit.rows_from(
     }
   }
 
-  fitted = Row { children: sizings, gap, wraps }.lay_out(width)
+  odd_pixels = shown.find_where(index => drawn.named_child() == index)
+  fitted = Row { children: sizings, gap, wraps, odd_pixels }.lay_out(width)
 
   var children = List<ExpectedChild>()
   for index, line in fitted {
@@ -235,10 +243,11 @@ fn DrawnKit.rows_from(
   found
 }
 
-pub fn DrawnKit.without_breakpoints(self) -> DrawnKit {
+// The same kit with only the fields that the old module reads, and `wrap`.
+pub fn DrawnKit.plain(self) -> DrawnKit {
   var plain = self
   for edit row in plain.levels {
-    (row.goes_by, row.at) = (none, [none; 2])
+    (row.goes_by, row.at, row.odd_pixels) = (none, [none; 2], none)
     for edit slot in row.slots {
       if edit slot is some(child) { child.at = [none; 3] }
     }

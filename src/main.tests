@@ -112,7 +112,7 @@ type SmallScreen = Int where 0 <= it <= 100
 
 test "measure prints what a generated kit means" (drawn: DrawnKit, from: SmallScreen)
     with scenarios {
-  kit = each(drawn.without_breakpoints(), drawn)
+  kit = each(drawn.plain(), drawn)
   var expected = "screen_width,row,row_width,gap,line,spare,overflow,child,x,width\n"
   for name in printed_names {
     for screen_width in from..=from + 20 {
@@ -365,7 +365,7 @@ test "compare prints a model's notes for a generated kit" (
   tolerance: SmallTolerance,
 ) with scenarios {
   set_time_limit(120s)
-  kit = each(drawn.without_breakpoints(), drawn)
+  kit = each(drawn.plain(), drawn)
   expected = expected_notes(kit, from, from + 20, tolerance)
   exit_code: u8 = if expected.contains("shifts at") { 1 } else { 0 }
   with_tool(() => {

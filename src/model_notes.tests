@@ -149,7 +149,7 @@ pub fn expected_notes(kit: DrawnKit, from: Pixels, to: Pixels, tolerance: Pixels
   old_kit = OldKit.open(kit.json())
   var summaries = List<Text>(), sections = List<(Text, Text)>()
   for name in printed_names {
-    rows = kit.without_breakpoints().expected_rows(name, from)
+    rows = kit.plain().expected_rows(name, from)
     var by_row = Map.of(rows, row => (copy row.path, List<Sighting>()))
     for screen_width in from..=to {
       old_rows = Map.of(old_kit.measure(name, screen_width), row => (copy row.path, copy row))

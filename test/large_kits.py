@@ -1,5 +1,5 @@
 #!/usr/bin/env python3
-"""Runs the built program on large kits, and checks rules 1 to 7 of NOTES.md on what it prints.
+"""Runs the built program on large kits, and checks rules 1 to 7 and 18 of NOTES.md on what it prints.
 
 It also checks that a kit with too many children is refused quickly.
 """
@@ -58,6 +58,7 @@ def check_row(row, row_width, path, records_by_path):
     assert [record["child"] for record in records] == [child["name"] for child in row["children"]]
 
     lines, twins = collections.defaultdict(list), collections.defaultdict(list)
+    named = None
     for child, record in zip(row["children"], records):
         width = int(record["width"])
         assert child["min"] <= width <= child["max"], record
@@ -65,6 +66,8 @@ def check_row(row, row_width, path, records_by_path):
         line = (record["line"], int(record["spare"]), int(record["overflow"]))
         lines[line].append((sizing, width))
         twins[sizing].append((line, width))
+        if child["name"] == row.get("odd_pixels"):
+            named = (sizing, width)
         if "row" in child:
             check_row(child["row"], width, f"{path}/{child['name']}", records_by_path)
 
@@ -84,6 +87,8 @@ def check_row(row, row_width, path, records_by_path):
         needed_above = needed
 
         free = [(sizing, width) for sizing, width in placed if sizing not in split]
+        if named and len(lines) == 1:
+            free.remove(named)
         highest_low = max((stretch(sizing, width - 1) for sizing, width in free), default=-math.inf)
         assert all(highest_low < stretch(sizing, width + 1) for sizing, width in free), records[0]
 
@@ -107,6 +112,16 @@ def check(row, first, last):
 
     compared = run("compare", first, last)
     assert (compared.returncode, compared.stderr) == (1, ""), compared.stderr
+    return [record for screen in screens.values() for record in screen["page"]]
+
+
+def check_naming(row, name, first, last):
+    spread = check(row, first, last)
+    gathered = check({**row, "odd_pixels": name}, first, last)
+    assert spread != gathered
+    for before, after in zip(spread, gathered, strict=True):
+        assert all(before[key] == after[key] for key in ("line", "spare", "overflow")), after
+        assert after["child"] == name or abs(int(before["width"]) - int(after["width"])) <= 1, after
 
 
 check(random_row(depth=2, count=4), 0, 1920)
@@ -124,6 +139,15 @@ huge = {"min": 0, "basis": LIMIT, "max": LIMIT, "grow": LIMIT, "shrink": LIMIT}
 for gap in (0, LIMIT):
     children = [{"name": str(index), **huge, "min": LIMIT // 2 if index == 0 else 0} for index in range(1000)]
     check({"gap": f"{gap}px", "children": children}, LIMIT - 2, LIMIT)
+
+# The most children that a kit may have. All but the ends have twins, and the first has no room to grow.
+children = [{"name": str(index), **huge, "basis": 5000 + index % 7} for index in range(99_999)]
+children[0]["max"] = 5000
+children.append({"name": "last", **huge, "basis": 200_000})
+check_naming({"gap": "0px", "children": children}, "last", LIMIT, LIMIT)
+
+for name in ("2", "last"):
+    check_naming({"gap": "3px", "children": children[:20] + children[-1:]}, name, 299_900, 300_400)
 
 
 def check_refused_cheaply(components):
