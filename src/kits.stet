@@ -166,6 +166,13 @@ fn RowJson.resolve(self, old_kit: OldKit, path: Str) -> ResponsiveRow {
       and every i, child in @children { is_as_written(result.children[i], child) }
   }
 
+  claim if succeeds {
+    match result.odd_pixels {
+      some(named) => named < @children.size and @odd_pixels == @children[named].name
+      none => @odd_pixels is none
+    }
+  }
+
   var names = Set<Text>(), children = List<ResponsiveChild>()
   for child in @children {
     check_name(child.name, path)

@@ -1,6 +1,6 @@
 // Measures nested rows at one screen width.
 import ./lines { Line, Sizing }
-import ./responsive_rows { ResponsiveRow, RowInForce }
+import ./responsive_rows { ResponsiveRow, RowInForce, position_among_shown }
 import ./rows { Row }
 import ./sharing { Pixels }
 
@@ -156,6 +156,7 @@ pub fn Layout.measure(self, screen_width: Pixels) -> List<MeasuredRow?> {
         children: in_force.children.filter_map(child => child),
         gap: in_force.gap,
         wraps: in_force.wraps,
+        odd_pixels: position_among_shown(written.odd_pixels, in_force.children),
       }
 
       shown = measured.places.filter_map(place => place)

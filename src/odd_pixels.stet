@@ -1,9 +1,51 @@
 // Moves a line's odd pixels to one child. A child has an odd pixel if its share of the extra or the
 // missing room was rounded up.
-import ./lines { Line, Sizing }
+import ./lines { Line, Sizing, follows_rate, is_within_limits, twins_match }
 import ./sharing { Pixels, Rate }
 
+// The child's width at this rate, if the fraction of a pixel is dropped from its share.
+pub spec fn whole_width(child: Sizing, rate: Rate) -> Int {
+  if rate.pixels >= 0 {
+    min(child.basis + child.grow * rate.pixels / rate.weight, child.max)
+  } else {
+    max(child.basis - child.shrink * -rate.pixels / rate.weight, child.min)
+  }
+}
+
+// Whether the named child is at its limit, or is as far from its own share as a twin lets it go.
+spec fn is_stopped(line: Line, named: Int) -> Bool {
+  child = line.children.get(named) else return false
+  width = line.widths.get(named) else return false
+  width == (if line.rate.pixels >= 0 { child.largest() } else { child.smallest() })
+    or (line.children.count(other => other == child) > 1
+      and (width - whole_width(child, line.rate)).abs() == 1)
+}
+
+// Rule 17 of NOTES.md, and rule 6 for the children that aren't named.
+pub spec fn is_gathered(line: Line, named: Int) -> Bool {
+  line.widths.size == line.children.size and every i, child in line.children {
+    if i != named {
+      follows_rate(child, line.widths[i], line.rate)
+        and (line.widths[i] == whole_width(child, line.rate) or is_stopped(line, named))
+    }
+  }
+}
+
+// Rule 18 of NOTES.md, for one line.
+pub spec fn changes_little(before: Line, after: Line, named: Int) -> Bool {
+  (after.children, after.spare, after.overflow) == (before.children, before.spare, before.overflow)
+    and after.widths.size == before.widths.size
+    and every i, width in before.widths { i == named or -1 <= after.widths[i] - width <= 1 }
+}
+
 fn has_odd_pixel(child: Sizing, width: Pixels, rate: Rate) -> Bool {
+  spec whole = whole_width(child, rate)
+  claim if child.smallest() <= width <= child.largest() and follows_rate(child, width, rate) {
+    width == whole + (if not result { 0 } else if rate.pixels >= 0 { 1 } else { -1 })
+      and child.smallest() <= whole <= child.largest()
+      and follows_rate(child, whole, rate)
+  }
+
   if rate.pixels >= 0 {
     i128(width - child.basis) * rate.weight > i128(child.grow) * rate.pixels
   } else {
@@ -23,9 +65,28 @@ fn capacity(line: Line, named: Size) -> Int {
 
 // Gives the child at `named` as many of the others' odd pixels as it can take, from left to right.
 pub fn gather(line: Line, named: Size) -> Line {
+  proved require is_within_limits(line) and twins_match(line, line)
+  proved require every i, child in line.children { follows_rate(child, line.widths[i], line.rate) }
+  claim is_gathered(result, named) and changes_little(line, result, named)
+  claim result.rate == line.rate and result.widths.sum() == line.widths.sum()
+  claim is_within_limits(result) and twins_match(result, result)
+  claim if is_stopped(line, named) { result == line }
+  claim if every i, child in line.children { line.widths[i] == child.largest() } { result == line }
+
   step = if line.rate.pixels >= 0 { 1 } else { -1 }
   var widths = copy line.widths, wanted = capacity(line, named)
   for at, child in line.children {
+    invariant widths.size == line.widths.size and widths.sum() == line.widths.sum()
+    invariant 0 <= wanted <= capacity(line, named)
+    invariant widths[named] == line.widths[named] + step * (capacity(line, named) - wanted)
+    invariant if wanted == capacity(line, named) { widths == line.widths }
+    invariant every i in at..widths.size { i == named or widths[i] == line.widths[i] }
+    invariant every i in 0..at {
+      i == named
+        or widths[i] == whole_width(line.children[i], line.rate)
+        or (wanted == 0 and widths[i] == line.widths[i])
+    }
+
     if wanted > 0 and at != named and has_odd_pixel(child, line.widths[at], line.rate) {
       widths[at] -= step
       widths[named] += step

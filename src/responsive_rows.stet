@@ -29,7 +29,16 @@ pub fn ResponsiveRow.deciding_width(self, screen_width: Pixels, row_width: Pixel
 // A child that's hidden is none.
 pub data RowInForce { children: List<Sizing?>, gap: Pixels, wraps: Bool, odd_pixels: Size? }
 
+// Where a child would be in a row that was written without the hidden ones.
+pub spec fn position_among_shown(child: Size?, children: [Sizing?]) -> Size? {
+  at = try child
+  if children.get(at) is not some(some(_)) { return none }
+  Size.of(children[..at].filter_map(sibling => sibling).size)
+}
+
 pub fn RowInForce.without_hidden(self) -> Row {
+  claim result.odd_pixels == position_among_shown(@odd_pixels, @children)
+
   odd_pixels: Size? = if @odd_pixels is some(named) and @children[named] is not none {
     @children[..named].count(child => child is not none)
   } else {
@@ -43,7 +52,7 @@ pub fn ResponsiveRow.at(self, width: Pixels) -> RowInForce {
   spec covering = @breakpoints.filter(breakpoint => breakpoint.from <= width <= breakpoint.to)
   claim result.gap == (covering.filter_map(breakpoint => breakpoint.gap).last() else @gap)
   claim result.wraps == (covering.filter_map(breakpoint => breakpoint.wraps).last() else @wraps)
-  claim result.children.size == @children.size
+  claim result.children.size == @children.size and result.odd_pixels == @odd_pixels
   claim every i, child in @children { child.is_sized_at(width, result.children[i]) }
 
   var gap = @gap, wraps = @wraps

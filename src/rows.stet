@@ -1,6 +1,6 @@
 // Lays out a row, on as many lines as it needs.
 import ./lines { Line, Sizing, accounts_for, is_within_limits, needed_width, twins_match }
-import ./odd_pixels
+import ./odd_pixels { changes_little, is_gathered }
 import ./sharing { Pixels }
 import ./twins { has_own_share, sets_width }
 
@@ -17,35 +17,35 @@ spec fn is_filled(group: [Sizing], next: [Sizing], gap: Int, width: Int) -> Bool
 }
 
 // Puts as many children on each line as can shrink to fit there, and at least one.
-fn Row.break_lines(self, width: Pixels) -> List<List<Sizing>> {
-  claim result.size > 0 and result.flat_map(group => group) == @children
+fn break_lines(children: [Sizing], gap: Pixels, wraps: Bool, width: Pixels) -> List<List<Sizing>> {
+  claim result.size > 0 and result.flat_map(group => group) == children
   claim every group in result {
-    not @wraps or group.size == 1 or needed_width(group, @gap) <= width
+    not wraps or group.size == 1 or needed_width(group, gap) <= width
   }
 
-  claim if not @wraps or needed_width(@children, @gap) <= width { result.size == 1 }
-  claim every i in 1..result.size { is_filled(result[i - 1], result[i], @gap, width) }
+  claim if not wraps or needed_width(children, gap) <= width { result.size == 1 }
+  claim every i in 1..result.size { is_filled(result[i - 1], result[i], gap, width) }
 
   var groups = List<List<Sizing>>(), group = List<Sizing>(), next_x = 0
-  for at, child in @children {
-    invariant groups.flat_map(g => g) + group == @children[..at]
-    invariant next_x == group.sum(c => c.smallest()) + @gap * group.size
-    invariant if groups.size > 0 { @wraps and needed_width(@children[..at], @gap) > width }
+  for at, child in children {
+    invariant groups.flat_map(g => g) + group == children[..at]
+    invariant next_x == group.sum(c => c.smallest()) + gap * group.size
+    invariant if groups.size > 0 { wraps and needed_width(children[..at], gap) > width }
 
-    if @wraps and not group.is_empty() and next_x + child.smallest() > width {
+    if wraps and not group.is_empty() and next_x + child.smallest() > width {
       groups.push(replace(edit group, []))
       next_x = 0
     }
 
     group.push(child)
-    next_x += child.smallest() + @gap
+    next_x += child.smallest() + gap
   }
 
   groups.push(group)
   groups
 }
 
-// The claims are rules 1 to 6 of NOTES.md, in order.
+// The claims are rules 1 to 6, 17 and 18 of NOTES.md, in order.
 pub fn Row.lay_out(self, width: Pixels) -> List<Line> {
   claim every line in result { accounts_for(line, @gap, width) }
   claim every line in result {
@@ -87,12 +87,24 @@ pub fn Row.lay_out(self, width: Pixels) -> List<Line> {
       has_own_share(line, child)
         or (result.count(other => other.children.has(child)) > 1
           and any other in result { sets_width(other, child) })
+        or (result.size == 1 and @odd_pixels is some(named) and @children.get(named) == child)
     }
+  }
+
+  claim if @odd_pixels is some(named) and result.size == 1 { is_gathered(result[0], named) }
+
+  spec spread = twins.fit_together(break_lines(@children, @gap, @wraps, width), @gap, width)
+  claim if @odd_pixels is none or result.size > 1 { result == spread }
+  claim if @odd_pixels is some(named) and @children.get(named) is some(child) {
+    weight = if result[0].rate.pixels >= 0 { child.grow } else { child.shrink }
+    result.size == spread.size
+      and (every i, line in spread { changes_little(line, result[i], named) })
+      and if weight == 0 { result == spread }
   }
 
   claim terminates
 
-  fitted = twins.fit_together(@break_lines(width), @gap, width)
+  fitted = twins.fit_together(break_lines(@children, @gap, @wraps, width), @gap, width)
   if @odd_pixels is some(named) and fitted is [line] { return [odd_pixels.gather(line, named)] }
   fitted
 }
