@@ -61,6 +61,7 @@ at 16 px to the rem) or to other names. `components` and the customers' `layouts
 | `wrap` | whether children that don't fit go on another line | `true` |
 | `at` | its breakpoints | none |
 | `by` | whose width its breakpoints and its children's go by: `"screen"` or `"row"` | `"screen"` |
+| `odd_pixels` | the name of the child that takes its odd pixels | they're spread |
 
 | A child's field | Meaning | Default |
 |-|-|-|
@@ -132,6 +133,29 @@ Whatever `--from` and `--to` are, both commands refuse a kit if a breakpoint's `
 hidden. The message has the narrowest, as in "page/menu: min is above max at width 2560". A child's
 own fields have to be valid by themselves too.
 
+## Odd pixels
+Room seldom divides into whole pixels. By default the odd ones are spread along the line, and hop
+from child to child as the window is dragged. A row can send them to one of its own children:
+
+    {"layouts": {"bar": {"gap": "8px", "odd_pixels": "search", "children": [
+      {"name": "logo", "min": 80}, {"name": "links", "min": 200}, {"name": "search", "min": 140},
+      {"name": "account", "min": 96}]}}}
+
+Each other child grows or shrinks from its basis by its exact share, with the fraction of a pixel
+dropped. The named child grows or shrinks by what's left, so it may be several pixels from its own
+share. From 800 to 803 px, `links` stays at 265 px, while `search` goes from 205 to 208.
+
+- The odd pixels are spread as usual if the row is on more than one line, if the named child is
+  hidden, or if its weight in force is 0 (`grow` if the row is growing, `shrink` if it's shrinking).
+- The named child never passes its `min` or `max`. **If it has an identical sibling, it takes at
+  most one odd pixel,** since the two have to match to within a pixel. Those that it can't take
+  stay where they'd usually be. To let it take them all, make it differ, as with a large `max`.
+- Rows inside don't inherit `odd_pixels`, and a breakpoint can't set it.
+- The old module ignores it, so `compare` notes what it changes like any other change.
+
+Both commands refuse a kit if `odd_pixels` is null, isn't text, or isn't the name of one of that
+row's own children, as in "page: no child is named search".
+
 ## What's proved
 For every row at every width, whenever the calculation returns (`Row.lay_out`, in src/rows.stet):
 - On each line, children + gaps + spare room − overflow is exactly the row's width.
@@ -144,13 +168,20 @@ For every row at every width, whenever the calculation returns (`Row.lay_out`, i
 - Wrapping keeps every child, in order. A row that can shrink to fit stays on one line, and a line
   ends only when the next child wouldn't fit, even with all of them shrunk.
 - Each line has one rate, and a child's width is its basis plus its weight times that rate, rounded
-  up or down, or else the limit that this would pass. The one exception is a child whose identical
-  sibling has such a width on another line, which has no spare room.
+  up or down, or else the limit that this would pass. One exception is a child whose identical
+  sibling has such a width on another line, which has no spare room. The other is the child that
+  `odd_pixels` names, in a row that's on one line.
+- In such a row, each other child's share at that rate has its fraction dropped, unless the named
+  child is at its limit, or has an identical sibling and has taken one odd pixel.
+- Naming a child never changes the row's line breaks, spare room or overflow, and changes no other
+  child's width by more than a pixel. It changes nothing if the row is on more than one line, or if
+  the child's weight is 0 in the direction of the line's rate.
 
 For nested rows, whenever the calculation returns (`Layout.measure`, in src/layouts.stet):
 - The outer row has the screen's width, and an inner row has the width of the child that holds it.
 - A row is laid out exactly as if it had been written with the values in force and without its
-  hidden children, going by the screen's width or by its own.
+  hidden children, going by the screen's width or by its own. If the child that it names for its odd
+  pixels is hidden, it names none.
 - The places that both commands read have those widths and lines, in order. A child has one exactly
   if it isn't hidden, or inside one that is.
 - Each line's first child is at `x` = 0, and each other is one gap after the child before it.
@@ -160,6 +191,7 @@ Both calculations are proved never to loop forever.
 For each row that's read from a kit (`RowJson.resolve`, in src/kits.stet):
 - It keeps its `wrap` and `by`, and its children in order, each with the limits, basis, weights and
   breakpoints that were decoded for it.
+- Its odd pixels go to its own child with the name that was decoded, or to none if there's no name.
 - No child has contradictory limits in force at any width.
 - The check on a child's limits refuses them only if they contradict each other, by themselves or at
   some width. The width that it finds is the narrowest.
@@ -191,9 +223,11 @@ as this program. If one of these fails, the command panics and exits with 101.
 ## What's only tested
 - That it's the tightest line that sets the width of identical siblings on different lines. The
   test allows several pixels of rounding for each child on the line.
+- That a line's rate gives the exact shares whose fractions `odd_pixels` drops. The widths are
+  compared with a model's, which doesn't use that rate (src/odd_pixels.tests).
 - Decoding a kit, its defaults and refusals, reading a row's own breakpoints, and which child holds
   which row. `measure`'s whole output is compared with what generated kits mean, with and without
-  breakpoints (src/drawn_kits.tests).
+  breakpoints and `odd_pixels` (src/drawn_kits.tests).
 - That very many breakpoints are quick to read (test/many_breakpoints.py).
 - That every shift gets its note, that the other notes are right, that only widths with a shift are
   listed, and collecting and writing the notes. `compare`'s whole output and its exit code are
