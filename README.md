@@ -167,34 +167,37 @@ For every row at every width, whenever the calculation returns (`Row.lay_out`, i
   that line has just one child.
 - Wrapping keeps every child, in order. A row that can shrink to fit stays on one line, and a line
   ends only when the next child wouldn't fit, even with all of them shrunk.
-- Each line has one rate, and a child's width is its basis plus its weight times that rate, rounded
-  up or down, or else the limit that this would pass. One exception is a child whose identical
-  sibling has such a width on another line, which has no spare room. The other is the child that
-  `odd_pixels` names, in a row that's on one line.
-- In such a row, each other child's share at that rate has its fraction dropped, unless the named
-  child is at its limit, or has an identical sibling and has taken one odd pixel.
-- Naming a child never changes the row's line breaks, spare room or overflow, and changes no other
-  child's width by more than a pixel. It changes nothing if the row is on more than one line, or if
-  the child's weight is 0 in the direction of the line's rate.
+- The children on a line grow or shrink at one rate, in pixels for each unit of weight. Each gets
+  its share at that rate, rounded up or down, or stops at its limit. This leaves out a child that
+  matches an identical sibling on another, full line, and the child that takes the odd pixels.
+- If a row is on one line and names a child for its odd pixels, the other children's shares have
+  their fractions dropped. This leaves out a row whose named child can't grow or shrink any further,
+  or has an identical sibling and already has one odd pixel.
+- Naming a child never changes that row's line breaks, spare room or overflow, and changes no other
+  child of that row by more than a pixel in width. Rows inside those children can change by more,
+  since one pixel can decide whether they wrap.
+- Naming a child changes nothing if the row is on more than one line, or if the child's weight is 0
+  (`grow` if the row is growing, `shrink` if it's shrinking).
 
 For nested rows, whenever the calculation returns (`Layout.measure`, in src/layouts.stet):
 - The outer row has the screen's width, and an inner row has the width of the child that holds it.
 - A row is laid out exactly as if it had been written with the values in force and without its
   hidden children, going by the screen's width or by its own. If the child that it names for its odd
   pixels is hidden, it names none.
-- The places that both commands read have those widths and lines, in order. A child has one exactly
-  if it isn't hidden, or inside one that is.
+- Each child gets its own width and line from that layout. One that's hidden, or inside a hidden
+  child, gets neither.
 - Each line's first child is at `x` = 0, and each other is one gap after the child before it.
 
 Both calculations are proved never to loop forever.
 
-For each row that's read from a kit (`RowJson.resolve`, in src/kits.stet):
-- It keeps its `wrap` and `by`, and its children in order, each with the limits, basis, weights and
-  breakpoints that were decoded for it.
-- Its odd pixels go to its own child with the name that was decoded, or to none if there's no name.
+For each row of a kit, once its JSON has been decoded (`RowJson.resolve`, in src/kits.stet):
+- It keeps its `wrap` and `by`, and its children in order, each with its own limits, basis, weights
+  and breakpoints.
+- The child that takes its odd pixels is the one that `odd_pixels` names. Without that field, there
+  is none.
 - No child has contradictory limits in force at any width.
-- The check on a child's limits refuses them only if they contradict each other, by themselves or at
-  some width. The width that it finds is the narrowest.
+- A child's limits are refused only if they contradict each other, by themselves or at some width.
+  The check finds the narrowest such width.
 
 A kit is found too large only if it has more than 100,000 children (`KitJson.check_size`, in
 src/kits.stet).
@@ -206,8 +209,8 @@ For a layout's comparison with the old module (`compare`, in src/shifts.stet):
 At any one screen width of that comparison (`Snapshot.shifts`, in src/changes.stet):
 - A change in a child's width or `x` has the old and new values of that same child, whichever
   siblings are hidden.
-- In a row that's shown, a child is found to be hidden exactly if it has no place, and then nothing
-  else is found about it. Nothing is found in a row that isn't shown.
+- Nothing is found about what's inside a hidden child. Any other child is found to be hidden exactly
+  if it is, and then nothing else is found about it.
 - A move on the screen is never found for a child if it, or one that holds it, is also found to wrap
   or move.
 - A move on the screen has the child's old and new positions, and they're more than the tolerance
@@ -223,11 +226,12 @@ as this program. If one of these fails, the command panics and exits with 101.
 ## What's only tested
 - That it's the tightest line that sets the width of identical siblings on different lines. The
   test allows several pixels of rounding for each child on the line.
-- That a line's rate gives the exact shares whose fractions `odd_pixels` drops. The widths are
-  compared with a model's, which doesn't use that rate (src/odd_pixels.tests).
-- Decoding a kit, its defaults and refusals, reading a row's own breakpoints, and which child holds
-  which row. `measure`'s whole output is compared with what generated kits mean, with and without
-  breakpoints and `odd_pixels` (src/drawn_kits.tests).
+- That a line's rate gives the exact shares. The proofs allow any rate that fits the rounded widths,
+  so the widths are also checked against a model, both with `odd_pixels` (src/odd_pixels.tests) and
+  without it (src/sharing.tests).
+- Decoding a kit, its defaults and refusals, reading a row's gap and its own breakpoints, and which
+  child holds which row. `measure`'s whole output is compared with what generated kits mean, with
+  and without breakpoints and `odd_pixels` (src/drawn_kits.tests).
 - That very many breakpoints are quick to read (test/many_breakpoints.py).
 - That every shift gets its note, that the other notes are right, that only widths with a shift are
   listed, and collecting and writing the notes. `compare`'s whole output and its exit code are
