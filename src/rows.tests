@@ -1,3 +1,5 @@
+import ./model_widths { expected_widths }
+
 fn widths(row: Row, width: Pixels) -> List<List<Pixels>> {
   row.lay_out(width).map(line => line.widths)
 }
@@ -56,12 +58,11 @@ fn stretch(child: Sizing, width: Int) -> F64 {
   F64(width - child.basis) / F64(if width >= child.basis { child.grow } else { child.shrink })
 }
 
-// A line is fitted again at most once for each kind, and its rounding can cost a pixel per child.
+// Rounding can move each width by a pixel.
 fn is_most_stretched(child: Sizing, width: Pixels, line: Line) -> Bool {
-  rounding = 2 + Kind.all.size * line.children.size
   for i, other in line.children {
     if line.widths[i] == other.smallest() { continue }
-    if stretch(other, line.widths[i] - 1) > stretch(child, width + rounding) { return false }
+    if stretch(other, line.widths[i] - 1) > stretch(child, width + 1) { return false }
   }
 
   true
@@ -83,6 +84,67 @@ test "a child can only grow by taking from one that's no more stretched" (
       }
     }
   }
+}
+
+fn expect_model_widths(row: Row, width: Pixels) {
+  fitted = row.lay_out(width)
+  expected = expected_widths(fitted.map(line => line.children), row.gap, width)
+  expect fitted.map(line => line.widths.map(pixels => Int(pixels))) == expected
+}
+
+type Length = Int where 0 <= it <= 40
+type RunSize = Int where 1 <= it <= 8
+type KindIndex = Int where 0 <= it < 6
+
+// The large ones are primes, so that a few lines' fractions outgrow any machine integer.
+table DrawnWeight | value: sharing.Weight {
+  one             | 1
+  zero            | 0
+  two             | 2
+  three           | 3
+  large           | 999_999_929
+  larger          | 999_999_937
+}
+
+// A run of identical siblings. A field that's none has its default.
+data DrawnRun {
+  size: RunSize,
+  min: Length,
+  basis_above_min: Length?,
+  max_above_basis: Length?,
+  grow: DrawnWeight,
+  shrink: DrawnWeight,
+}
+
+fn DrawnRun.sizing(self) -> Sizing {
+  basis = @min + (@basis_above_min else 0)
+  max = @max_above_basis.map(extra => basis + extra) else sharing.max_number
+  Sizing { min: @min, basis, max, grow: @grow.value, shrink: @shrink.value }
+}
+
+test "every width is its exact width, rounded once" (
+  runs: [DrawnRun; 6],
+  strays: [KindIndex?; 4],
+  gap: Length?,
+  extra: Length,
+) {
+  children = runs.flat_map(run => List.filled(run.size, run.sizing()))
+    + strays.filter_map(index => runs[try index].sizing())
+  for width in 0..300 by 37 {
+    expect_model_widths(Row { children, gap: gap else 0 }, width + extra)
+  }
+}
+
+// Each line ends with a twin of the next one's first child, and is a little tighter than that line.
+// So each adds about 30 bits to the fractions.
+test "widths stay exact through a long chain of lines" {
+  children = List.filled_by(3 * 20, i => {
+    kind = i - i / 3
+    min = 30_000 - 7 * kind
+    Sizing { min, basis: min, grow: 999_999_937 - kind * kind }
+  })
+
+  expect_model_widths(Row { children }, each(100_000, 100_001))
 }
 
 test "a named child takes the odd pixels only if its row is on one line" {
