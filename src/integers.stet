@@ -1,0 +1,124 @@
+// Integers of any size, which are quick while they fit in an Int. A big.Integer allocates for every
+// result, and nearly all rows have only small numbers.
+import big
+
+pub type Integer = small(Int) | large(Frozen<big.Integer>)
+
+pub spec fn Integer.value(self) -> Int {
+  match self {
+    :small(n) => n
+    :large(n) => n.value.value()
+  }
+}
+
+pub fn Integer.new(n: Int) -> Integer {
+  claim result.value() == n
+
+  :small(n)
+}
+
+fn from_big(take n: big.Integer) -> Integer {
+  claim result.value() == (old n).value()
+
+  if n.to_int() is some(fitted) { :small(fitted) } else { :large(Frozen.of(n)) }
+}
+
+fn Integer.to_big(self) -> big.Integer {
+  claim result.value() == @value()
+
+  match self {
+    :small(n) => big.Integer.from_int(n)
+    :large(n) => n.value
+  }
+}
+
+pub fn Integer.to_int(self) -> Int {
+  claim result == @value()
+
+  if self is :small(n) { n } else { panic("the number is too large for an Int") }
+}
+
+pub fn Integer.add(self, other: Integer) -> Integer {
+  claim result.value() == @value() + other.value()
+
+  if self is :small(a) and other is :small(b) and a.checked_add(b) is some(n) { return :small(n) }
+  from_big(@to_big().add(other.to_big()))
+}
+
+pub fn Integer.sub(self, other: Integer) -> Integer {
+  claim result.value() == @value() - other.value()
+
+  if self is :small(a) and other is :small(b) and a.checked_sub(b) is some(n) { return :small(n) }
+  from_big(@to_big().sub(other.to_big()))
+}
+
+pub fn Integer.mul(self, other: Integer) -> Integer {
+  claim result.value() == @value() * other.value()
+
+  if self is :small(a) and other is :small(b) and a.checked_mul(b) is some(n) { return :small(n) }
+  from_big(@to_big().mul(other.to_big()))
+}
+
+pub fn Integer.mul_int(self, n: Int) -> Integer {
+  claim result.value() == @value() * n
+
+  @mul(Integer(n))
+}
+
+pub fn Integer.is_below(self, other: Integer) -> Bool {
+  claim result == (@value() < other.value())
+
+  if self is :small(a) and other is :small(b) { return a < b }
+  @to_big().compare(other.to_big()) < 0
+}
+
+pub fn Integer.is_negative(self) -> Bool {
+  claim result == (@value() < 0)
+
+  @is_below(Integer(0))
+}
+
+// Returns the quotient, rounded down, and the remainder.
+pub fn Integer.div_rem(self, divisor: Integer) -> (Integer, Integer) {
+  proved require divisor.value() > 0
+  claim result.0.value() * divisor.value() + result.1.value() == @value()
+  claim 0 <= result.1.value() < divisor.value()
+
+  if self is :small(a) and divisor is :small(b) {
+    return (:small(a.floor_div(b)), :small(a.floor_mod(b)))
+  }
+
+  division = @to_big().div_rem_floor(divisor.to_big()) else panic("the divisor is 0")
+  (from_big(division.quotient), from_big(division.remainder))
+}
+
+// Divides both numbers by their greatest common divisor.
+pub fn cancel(a: Integer, b: Integer) -> (Integer, Integer) {
+  proved require b.value() > 0
+  claim result.1.value() > 0 and result.0.value() * b.value() == a.value() * result.1.value()
+
+  var divisor = b, rest = a.div_rem(b).1
+  while Integer(0).is_below(rest) {
+    decreases rest.value()
+    invariant divisor.value() > 0 and rest.value() >= 0
+
+    (divisor, rest) = (rest, divisor.div_rem(rest).1)
+  }
+
+  ((top, :small(0)), (bottom, :small(0))) =
+    (a.div_rem(divisor), b.div_rem(divisor)) else panic("Euclid's algorithm finds a common divisor")
+  (top, bottom)
+}
+
+pub fn total(numbers: [Integer]) -> Integer {
+  claim result.value() == numbers.sum(n => n.value())
+
+  var sum = Integer(0)
+  for at, number in numbers {
+    invariant sum.value() == numbers[..at].sum(n => n.value())
+
+    sum = sum.add(number)
+  }
+
+  sum
+}
