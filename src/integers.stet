@@ -92,6 +92,15 @@ pub fn Integer.div_rem(self, divisor: Integer) -> (Integer, Integer) {
   (from_big(division.quotient), from_big(division.remainder))
 }
 
+// Panics unless this is a multiple of `divisor`.
+pub fn Integer.div_exact(self, divisor: Integer) -> Integer {
+  proved require divisor.value() > 0
+  claim result.value() * divisor.value() == @value()
+
+  (quotient, :small(0)) = @div_rem(divisor) else panic("the division has a remainder")
+  quotient
+}
+
 // Divides both numbers by their greatest common divisor.
 pub fn cancel(a: Integer, b: Integer) -> (Integer, Integer) {
   proved require b.value() > 0
@@ -105,9 +114,7 @@ pub fn cancel(a: Integer, b: Integer) -> (Integer, Integer) {
     (divisor, rest) = (rest, divisor.div_rem(rest).1)
   }
 
-  ((top, :small(0)), (bottom, :small(0))) =
-    (a.div_rem(divisor), b.div_rem(divisor)) else panic("Euclid's algorithm finds a common divisor")
-  (top, bottom)
+  (a.div_exact(divisor), b.div_exact(divisor))
 }
 
 pub fn total(numbers: [Integer]) -> Integer {
