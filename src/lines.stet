@@ -1,5 +1,8 @@
-// Fits children side by side on one line.
-import ./sharing { Pixels, Rate, Taker, Weight }
+// Fits children side by side on one line, in whole pixels.
+import ./exact_lines { ExactLine }
+import ./fractions { Fraction }
+import ./integers { Integer }
+import ./sharing { Pixels, Weight }
 
 // How a child is configured. It starts at `basis`, and grows or shrinks from there by its weights.
 pub data Sizing {
@@ -26,7 +29,7 @@ pub data Line {
   widths: List<Pixels>,
   spare: Int,
   overflow: Int,
-  rate: Rate,
+  rate: Fraction,
 }
 
 pub spec fn accounts_for(line: Line, gap: Int, width: Int) -> Bool {
@@ -51,11 +54,11 @@ pub spec fn twins_match(a: Line, b: Line) -> Bool {
 
 // Whether `width` is the child's basis plus its weight times the rate, rounded up or down, or else
 // the limit that this would pass.
-pub spec fn follows_rate(child: Sizing, width: Int, rate: Rate) -> Bool {
-  due = rate.pixels * if rate.pixels >= 0 { child.grow } else { child.shrink }
+pub spec fn follows_rate(child: Sizing, width: Int, rate: Fraction) -> Bool {
+  due = rate.top.value() * if rate.top.value() >= 0 { child.grow } else { child.shrink }
   gained = width - child.basis
-  (width == child.smallest() or (gained - 1) * rate.weight < due)
-    and (width == child.largest() or due < (gained + 1) * rate.weight)
+  (width == child.smallest() or (gained - 1) * rate.bottom.value() < due)
+    and (width == child.largest() or due < (gained + 1) * rate.bottom.value())
 }
 
 // The width of the narrowest line that holds these children.
@@ -63,51 +66,29 @@ pub spec fn needed_width(children: [Sizing], gap: Int) -> Int {
   children.sum(child => child.smallest()) + gap * max(children.size - 1, 0)
 }
 
-type Direction = grow | shrink
+// Rounds each right edge to the nearest pixel, so that errors don't build up along the line. If the
+// line has spare room, it rounds each width down instead.
+pub fn round(exact: ExactLine) -> Line {
+  is_full = not integers.total(exact.widths).is_below(exact.scale.mul_int(exact.room))
+  has_shrunk = exact.room < exact.children.sum(child => child.basis)
 
-fn Sizing.taker(self, direction: Direction) -> Taker {
-  match direction {
-    :grow => Taker { weight: @grow, capacity: @max - @basis }
-    :shrink => Taker { weight: @shrink, capacity: @basis - @min }
-  }
-}
-
-// Returns widths that add up to `room`, or come as close to it as the children's limits allow.
-fn stretch(children: [Sizing], room: Int) -> (List<Pixels>, Rate) {
-  claim result.0.size == children.size
-  claim every i, child in children { child.smallest() <= result.0[i] <= child.largest() }
-  claim every i, child in children { follows_rate(child, result.0[i], result.1) }
-  claim if result.0.sum() < room {
-    every i, child in children { result.0[i] == child.largest() }
+  // Starting just short of half a pixel sends a half to the left.
+  half = exact.scale.sub(Integer(if has_shrunk { 1 } else { 0 })).div_rem(Integer(2)).0
+  var widths = List<Pixels>(), carry = if is_full { half } else { Integer(0) }
+  for width in exact.widths {
+    (pixels, rest) = width.add(carry).div_rem(exact.scale)
+    widths.push(pixels.to_int())
+    if is_full { carry = rest }
   }
 
-  claim if result.0.sum() > room {
-    every i, child in children { result.0[i] == child.smallest() }
+  left_over = exact.room - widths.sum()
+  Line {
+    children: exact.children,
+    widths,
+    spare: max(left_over, 0),
+    overflow: max(-left_over, 0),
+    rate: Fraction(exact.rate, exact.scale),
   }
-
-  claim every i, a in children {
-    every j, b in children {
-      if a == b { result.0[i] <= result.0[j] + 1 }
-    }
-  }
-
-  free = room - children.sum(child => child.basis)
-  direction: Direction = if free >= 0 { :grow } else { :shrink }
-  (shares, rate) = sharing.share_out(free.abs(), children.map(child => child.taker(direction)))
-
-  var widths = List<Pixels>()
-  for at, child in children {
-    invariant every i in 0..at {
-      widths[i] == children[i].basis + if free >= 0 { shares[i] } else { -shares[i] }
-    }
-
-    widths.push(match direction {
-      :grow => child.basis + shares[at]
-      :shrink => child.basis - shares[at]
-    })
-  }
-
-  (widths, if free >= 0 { rate } else { Rate { ..rate, pixels: -rate.pixels } })
 }
 
 pub fn fit(children: [Sizing], gap: Pixels, width: Pixels) -> Line {
@@ -121,8 +102,5 @@ pub fn fit(children: [Sizing], gap: Pixels, width: Pixels) -> Line {
 
   claim result.overflow == max(needed_width(children, gap) - width, 0)
 
-  room = width - gap * max(children.size - 1, 0)
-  (widths, rate) = stretch(children, room)
-  left_over = room - widths.sum()
-  Line { children, widths, spare: max(left_over, 0), overflow: max(-left_over, 0), rate }
+  round(exact_lines.stretch(children, List.filled(children.size, none), gap, width))
 }

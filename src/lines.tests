@@ -1,3 +1,9 @@
+test "odd pixels are spread out, and a half goes the way that the line stretches" {
+  expect fit(List.filled(3, Sizing {}), 0, 100).widths == [33, 34, 33]
+  expect fit(List.filled(4, Sizing {}), 0, 2).widths == [1, 0, 1, 0]
+  expect fit(List.filled(4, Sizing { basis: 1 }), 0, 2).widths == [0, 1, 0, 1]
+}
+
 test "room that one child's maximum turns down goes to the others" {
   line = fit([Sizing { max: 50 }, Sizing {}, Sizing { grow: 3 }], 10, 470)
   expect (line.widths, line.spare, line.overflow) == ([50, 100, 300], 0, 0)

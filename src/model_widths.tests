@@ -5,7 +5,9 @@ import ./lines { Sizing }
 
 data Ratio { top: Integer, bottom: Integer }
 
-fn whole(n: Int) -> Ratio { Ratio { top: Integer.from_int(n), bottom: Integer.from_int(1) } }
+fn whole(n: Int) -> Ratio {
+  Ratio { top: Integer.from_int(n), bottom: Integer.from_int(1) }
+}
 
 fn quotient(a: Integer, b: Integer) -> Integer {
   a.div_rem_floor(b)?.quotient else panic("divided by 0")
@@ -49,7 +51,10 @@ data Group { children: List<Sizing>, room: Int }
 
 fn Group.room_left(self, rate: Ratio, stopped: Map<Sizing, Ratio>) -> Ratio {
   var left = whole(@room)
-  for child in @children { left = left.minus(stopped.get(child) else width_at(child, rate)) }
+  for child in @children {
+    left = left.minus(stopped.get(child) else width_at(child, rate))
+  }
+
   left
 }
 
@@ -60,7 +65,10 @@ fn Group.full_at(self, stopped: Map<Sizing, Ratio>) -> Ratio? {
   // Between two of these rates, each child widens steadily or not at all.
   var bends: List<Ratio> = [whole(0)]
   for child in Set.of(moving) {
-    if child.shrink > 0 { bends.push(whole(child.min - child.basis).over(child.shrink)) }
+    if child.shrink > 0 {
+      bends.push(whole(child.min - child.basis).over(child.shrink))
+    }
+
     if child.grow > 0 { bends.push(whole(child.max - child.basis).over(child.grow)) }
   }
 

@@ -1,14 +1,15 @@
 // Moves a line's odd pixels to one child. A child has an odd pixel if its share of the extra or the
 // missing room was rounded up.
+import ./fractions { Fraction }
 import ./lines { Line, Sizing, follows_rate, is_within_limits, twins_match }
-import ./sharing { Pixels, Rate }
+import ./sharing { Pixels }
 
 // The child's width at this rate, if the fraction of a pixel is dropped from its share.
-pub spec fn whole_width(child: Sizing, rate: Rate) -> Int {
-  if rate.pixels >= 0 {
-    min(child.basis + child.grow * rate.pixels / rate.weight, child.max)
+pub spec fn whole_width(child: Sizing, rate: Fraction) -> Int {
+  if rate.top.value() >= 0 {
+    min(child.basis + child.grow * rate.top.value() / rate.bottom.value(), child.max)
   } else {
-    max(child.basis - child.shrink * -rate.pixels / rate.weight, child.min)
+    max(child.basis - child.shrink * -rate.top.value() / rate.bottom.value(), child.min)
   }
 }
 
@@ -16,7 +17,7 @@ pub spec fn whole_width(child: Sizing, rate: Rate) -> Int {
 spec fn is_stopped(line: Line, named: Int) -> Bool {
   child = line.children.get(named) else return false
   width = line.widths.get(named) else return false
-  width == (if line.rate.pixels >= 0 { child.largest() } else { child.smallest() })
+  width == (if line.rate.top.value() >= 0 { child.largest() } else { child.smallest() })
     or (line.children.count(other => other == child) > 1
       and (width - whole_width(child, line.rate)).abs() == 1)
 }
@@ -38,18 +39,19 @@ pub spec fn changes_little(before: Line, after: Line, named: Int) -> Bool {
     and every i, width in before.widths { i == named or -1 <= after.widths[i] - width <= 1 }
 }
 
-fn has_odd_pixel(child: Sizing, width: Pixels, rate: Rate) -> Bool {
+fn has_odd_pixel(child: Sizing, width: Pixels, rate: Fraction) -> Bool {
   spec whole = whole_width(child, rate)
   claim if child.smallest() <= width <= child.largest() and follows_rate(child, width, rate) {
-    width == whole + (if not result { 0 } else if rate.pixels >= 0 { 1 } else { -1 })
+    width == whole + (if not result { 0 } else if rate.top.value() >= 0 { 1 } else { -1 })
       and child.smallest() <= whole <= child.largest()
       and follows_rate(child, whole, rate)
   }
 
-  if rate.pixels >= 0 {
-    i128(width - child.basis) * rate.weight > i128(child.grow) * rate.pixels
+  gained = rate.bottom.mul_int(width - child.basis)
+  if rate.top.is_negative() {
+    gained.is_below(rate.top.mul_int(child.shrink))
   } else {
-    i128(width - child.basis) * rate.weight < i128(child.shrink) * rate.pixels
+    rate.top.mul_int(child.grow).is_below(gained)
   }
 }
 
@@ -58,7 +60,12 @@ fn has_odd_pixel(child: Sizing, width: Pixels, rate: Rate) -> Bool {
 fn capacity(line: Line, named: Size) -> Int {
   child = line.children[named]
   width = line.widths[named]
-  to_limit = if line.rate.pixels >= 0 { child.largest() - width } else { width - child.smallest() }
+  to_limit = if line.rate.top.is_negative() {
+    width - child.smallest()
+  } else {
+    child.largest() - width
+  }
+
   if line.children.count(other => other == child) == 1 { return to_limit }
   if has_odd_pixel(child, width, line.rate) { 0 } else { min(to_limit, 1) }
 }
@@ -73,7 +80,7 @@ pub fn gather(line: Line, named: Size) -> Line {
   claim if is_stopped(line, named) { result == line }
   claim if every i, child in line.children { line.widths[i] == child.largest() } { result == line }
 
-  step = if line.rate.pixels >= 0 { 1 } else { -1 }
+  step = if line.rate.top.is_negative() { -1 } else { 1 }
   var widths = copy line.widths, wanted = capacity(line, named)
   for at, child in line.children {
     invariant widths.size == line.widths.size and widths.sum() == line.widths.sum()

@@ -96,7 +96,7 @@ pub fn Row.lay_out(self, width: Pixels) -> List<Line> {
   spec spread = twins.fit_together(break_lines(@children, @gap, @wraps, width), @gap, width)
   claim if @odd_pixels is none or result.size > 1 { result == spread }
   claim if @odd_pixels is some(named) and @children.get(named) is some(child) {
-    weight = if result[0].rate.pixels >= 0 { child.grow } else { child.shrink }
+    weight = if result[0].rate.top.value() >= 0 { child.grow } else { child.shrink }
     result.size == spread.size
       and (every i, line in spread { changes_little(line, result[i], named) })
       and if weight == 0 { result == spread }

@@ -1,4 +1,6 @@
-// Shares out whole pixels by weight. What one taker has no capacity for goes to the others.
+// Shares out pixels by weight, exactly. What one taker has no capacity for goes to the others.
+import ./fractions { Fraction }
+import ./integers { Integer }
 
 // The largest length or weight. It keeps the totals of a row far inside an Int.
 pub const max_number = 1_000_000_000
@@ -7,13 +9,6 @@ pub type Pixels = Int where 0 <= it <= max_number
 pub type Weight = Int where 0 <= it <= max_number
 
 pub data Taker { weight: Weight, capacity: Pixels }
-
-// An exact number of pixels for each unit of weight, as a fraction.
-pub data Rate { pixels: Int, weight: Int } where weight > 0
-
-pub fn Rate.is_below(self, other: Rate) -> Bool {
-  i128(@pixels) * other.weight < i128(other.pixels) * @weight
-}
 
 // A taker that's full gets its capacity, and has no part in later rounds.
 data Slot { taker: Taker, is_full: Bool }
@@ -26,121 +21,102 @@ fn Slot.taken(self) -> Pixels {
   if @is_full { @taker.capacity } else { 0 }
 }
 
-// The pixels that are left for the takers that aren't full, and the total of their weights.
-data Pool { pixels: Size, weight: Int }
+// What's left for the takers that aren't full, and the total of their weights. `scale` parts make a
+// pixel.
+data Pool { parts: Integer, scale: Integer, weight: Int }
 
 fn Pool.overfills(self, slot: Slot) -> Bool {
-  i128(slot.open_weight()) * @pixels > i128(slot.taker.capacity) * @weight
+  claim result
+    == (@scale.value() * slot.taker.capacity * @weight < @parts.value() * slot.open_weight())
+
+  @scale.mul_int(slot.taker.capacity).mul_int(@weight).is_below(@parts.mul_int(slot.open_weight()))
 }
 
 // One round: fills each slot whose share is more than it can take, and returns what's left.
 fn fill_round(slots: [Slot], pool: Pool) -> (List<Slot>, Pool) {
+  spec scale = pool.scale.value()
   proved require pool.weight == slots.sum(slot => slot.open_weight())
+  proved require pool.parts.value() >= 0 and scale > 0
   claim result.0.size == slots.size
   claim every i, slot in slots {
     result.0[i] == Slot { ..slot, is_full: slot.is_full or pool.overfills(slot) }
   }
 
   claim result.1.weight == result.0.sum(slot => slot.open_weight())
-  claim result.1.pixels + result.0.sum(slot => slot.taken())
-    == pool.pixels + slots.sum(slot => slot.taken())
-  claim result.1.pixels * pool.weight >= pool.pixels * result.1.weight
+  claim result.1.parts.value() >= 0 and result.1.scale == pool.scale
+  claim result.1.parts.value() + scale * result.0.sum(slot => slot.taken())
+    == pool.parts.value() + scale * slots.sum(slot => slot.taken())
+  claim result.1.parts.value() * pool.weight >= pool.parts.value() * result.1.weight
   claim if slots.any(slot => pool.overfills(slot)) { result.1.weight < pool.weight }
 
-  var next = List<Slot>(), pixels: Int = pool.pixels, weight = pool.weight
+  var next = List<Slot>(), parts = pool.parts, weight = pool.weight
   for at, slot in slots {
     invariant weight == next.sum(s => s.open_weight()) + slots[at..].sum(s => s.open_weight())
-    invariant pixels + next.sum(s => s.taken()) == pool.pixels + slots[..at].sum(s => s.taken())
+    invariant parts.value() + scale * next.sum(s => s.taken())
+      == pool.parts.value() + scale * slots[..at].sum(s => s.taken())
 
-    // Filling a slot never lowers the others' shares, so the pixels can't run out.
-    invariant pixels * pool.weight >= pool.pixels * weight
+    // Filling a slot never lowers the others' shares, so the parts can't run out.
+    invariant parts.value() * pool.weight >= pool.parts.value() * weight
 
     if pool.overfills(slot) {
-      pixels -= slot.taker.capacity
+      parts = parts.sub(pool.scale.mul_int(slot.taker.capacity))
       weight -= slot.taker.weight
     }
 
     next.push(Slot { ..slot, is_full: slot.is_full or pool.overfills(slot) })
   }
 
-  (next, Pool { pixels, weight })
+  (next, Pool { ..pool, parts, weight })
 }
 
-// Whether `share` is the slot's exact share of the pool, rounded up or down.
-spec fn is_rounded(share: Int, slot: Slot, pool: Pool) -> Bool {
-  if slot.open_weight() == 0 { return share == slot.taken() }
-  (share - 1) * pool.weight < slot.taker.weight * pool.pixels < (share + 1) * pool.weight
-}
+// Each part of the pixels that were shared out is cut into `cuts` smaller ones, so that every share
+// is a whole number of those. `rate` is how many of them go to each unit of weight.
+pub data Shares { amounts: List<Integer>, rate: Integer, cuts: Int }
 
-// Rounds each running total to the nearest pixel, so that errors don't build up along a line.
-fn round_shares(slots: [Slot], pool: Pool) -> List<Int> {
-  proved require pool.weight == slots.sum(slot => slot.open_weight())
-  claim result.size == slots.size
-  claim every i, slot in slots { is_rounded(result[i], slot, pool) }
-  claim result.sum()
-    == slots.sum(slot => slot.taken()) + if pool.weight > 0 { pool.pixels } else { 0 }
+// Returns each taker's share of `pixels`.
+pub fn share_out(pixels: Fraction, takers: [Taker]) -> Shares {
+  proved require pixels.top.value() >= 0
 
-  if pool.weight == 0 { return slots.map(slot => Int(slot.taken())) }
-
-  var shares = List<Int>(), carry = pool.weight / 2
-  for at, slot in slots {
-    invariant shares.size == at and 0 <= carry < pool.weight
-    invariant every i in 0..at { is_rounded(shares[i], slots[i], pool) }
-    invariant (shares.sum() - slots[..at].sum(s => s.taken())) * pool.weight + carry
-      == pool.pixels * slots[..at].sum(s => s.open_weight()) + pool.weight / 2
-
-    due = i128(slot.open_weight()) * pool.pixels + carry
-    shares.push(slot.taken() + Int(due / pool.weight))
-    carry = Int(due % pool.weight)
-  }
-
-  shares
-}
-
-// Whether `share` is the taker's weight times the rate, rounded up or down, or all that it can
-// take.
-pub spec fn is_share_at(rate: Rate, taker: Taker, share: Int) -> Bool {
-  (share - 1) * rate.weight < taker.weight * rate.pixels
-    and (share == taker.capacity or taker.weight * rate.pixels < (share + 1) * rate.weight)
-}
-
-// Returns each taker's share of `pixels`, and the rate that they were rounded from.
-pub fn share_out(pixels: Size, takers: [Taker]) -> (List<Int>, Rate) {
-  spec shares = result.0
-  spec rate = result.1
+  spec scale = pixels.bottom.value() * result.cuts
+  spec left_over = pixels.top.value() * result.cuts - result.amounts.sum(amount => amount.value())
   claim terminates
-  claim shares.size == takers.size and shares.sum() <= pixels
-  claim every i, taker in takers { 0 <= shares[i] <= taker.capacity }
-  claim rate.pixels >= 0 and every i, taker in takers { is_share_at(rate, taker, shares[i]) }
+  claim result.amounts.size == takers.size and result.rate.value() >= 0 and result.cuts > 0
   claim every i, taker in takers {
-    if taker.weight == 0 { shares[i] == 0 }
+    result.amounts[i].value() == min(result.rate.value() * taker.weight, scale * taker.capacity)
   }
 
   // Pixels are only left over if nobody can take them.
-  claim if shares.sum() < pixels {
-    every i, taker in takers { taker.weight == 0 or shares[i] == taker.capacity }
-  }
-
-  claim every i, a in takers {
-    every j, b in takers {
-      if a == b { shares[i] <= shares[j] + 1 }
+  claim left_over >= 0
+  claim if left_over > 0 {
+    every i, taker in takers {
+      taker.weight == 0 or result.amounts[i].value() == scale * taker.capacity
     }
   }
 
+  claim if left_over > 0 { result.rate.value() == scale * max_number }
+
   var slots = takers.map(taker => Slot { taker, is_full: false })
-  var pool = Pool { pixels, weight: slots.sum(slot => slot.open_weight()) }
+  var pool = Pool {
+    parts: pixels.top,
+    scale: pixels.bottom,
+    weight: slots.sum(slot => slot.open_weight()),
+  }
+
   while slots.any(slot => pool.overfills(slot)) {
     decreases pool.weight
     invariant slots.size == takers.size and every i, slot in slots { slot.taker == takers[i] }
+    invariant pool.scale == pixels.bottom and pool.parts.value() >= 0
 
     // No pixel is lost or made up.
-    invariant pool.pixels + slots.sum(slot => slot.taken()) == pixels
+    invariant pool.parts.value() + pool.scale.value() * slots.sum(slot => slot.taken())
+      == pixels.top.value()
 
     // The rate only rises, so a slot that's been filled still deserves its capacity.
     invariant every slot in slots {
       if slot.is_full {
         slot.taker.weight > 0
-          and slot.taker.capacity * pool.weight <= slot.taker.weight * pool.pixels
+          and pool.scale.value() * slot.taker.capacity * pool.weight
+            <= pool.parts.value() * slot.taker.weight
       }
     }
 
@@ -148,11 +124,12 @@ pub fn share_out(pixels: Size, takers: [Taker]) -> (List<Int>, Rate) {
   }
 
   // With no weight left, every taker has all that it can take, as it would at the highest rate.
-  final_rate = if pool.weight == 0 {
-    Rate { pixels: max_number, weight: 1 }
-  } else {
-    Rate { pixels: pool.pixels, weight: pool.weight }
-  }
+  rate = if pool.weight == 0 { pool.scale.mul_int(max_number) } else { pool.parts }
+  cuts = max(pool.weight, 1)
+  pixel = pool.scale.mul_int(cuts)
+  amounts = slots.map(slot => {
+    if slot.is_full { pixel.mul_int(slot.taker.capacity) } else { rate.mul_int(slot.taker.weight) }
+  })
 
-  (round_shares(slots, pool), final_rate)
+  Shares { amounts, rate, cuts }
 }
