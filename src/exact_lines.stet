@@ -35,6 +35,10 @@ pub type ExactLine {
     @rate.value() == -@scale.value() * max_number
   }
 
+pub fn ExactLine.is_full(self) -> Bool {
+  not integers.total(@widths).is_below(@scale.mul_int(@room))
+}
+
 // The child's basis plus its weight times the rate, or else the limit that this would pass.
 pub spec fn width_at(child: Sizing, rate: Int, scale: Int) -> Int {
   if rate >= 0 {

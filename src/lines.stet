@@ -69,7 +69,7 @@ pub spec fn needed_width(children: [Sizing], gap: Int) -> Int {
 // Rounds each right edge to the nearest pixel, so that errors don't build up along the line. If the
 // line has spare room, it rounds each width down instead.
 pub fn round(exact: ExactLine) -> Line {
-  is_full = not integers.total(exact.widths).is_below(exact.scale.mul_int(exact.room))
+  is_full = exact.is_full()
   has_shrunk = exact.room < exact.children.sum(child => child.basis)
 
   // Starting just short of half a pixel sends a half to the left.
