@@ -4,14 +4,14 @@ import ./integers { Integer }
 import ./lines { Sizing }
 import ./sharing { Pixels, Taker, max_number }
 
-// `widths` and `rate` are in parts of a pixel, and `scale` parts make one.
+// `widths` and `gain` are in parts of a pixel, and `scale` parts make one.
 pub type ExactLine {
   pub readonly children: List<Sizing>,
   pub readonly held: List<Fraction?>,  // the width that each child had to have, if any
   pub readonly room: Int,              // in pixels, once the gaps are taken out
   pub readonly scale: Integer,
   pub readonly widths: List<Integer>,
-  pub readonly rate: Integer,  // what a unit of weight gained, or lost if it's negative
+  pub readonly gain: Integer,  // for each unit of weight, and negative if they shrank
 }
   claim @scale.value() > 0 and @held.size == @children.size and @widths.size == @children.size
   claim every i, child in @children {
@@ -22,18 +22,21 @@ pub type ExactLine {
     if @held[i] is some(width) {
       @widths[i].value() * width.bottom.value() == width.top.value() * @scale.value()
     } else {
-      @widths[i].value() == width_at(child, @rate.value(), @scale.value())
+      @widths[i].value() == width_at(child, @gain.value(), @scale.value())
     }
   }
 
   // The widths add up to the room, unless the line is stretched or squeezed as far as it goes.
   claim if @widths.sum(width => width.value()) < @scale.value() * @room {
-    @rate.value() == @scale.value() * max_number
+    @gain.value() == @scale.value() * max_number
   }
 
   claim if @widths.sum(width => width.value()) > @scale.value() * @room {
-    @rate.value() == -@scale.value() * max_number
+    @gain.value() == -@scale.value() * max_number
   }
+
+pub fn ExactLine.rate(self) -> Fraction { Fraction(@gain, @scale) }
+pub fn ExactLine.width(self, at: Int) -> Fraction { Fraction(@widths[at], @scale) }
 
 pub fn ExactLine.is_full(self) -> Bool {
   not integers.total(@widths).is_below(@scale.mul_int(@room))
@@ -97,6 +100,11 @@ pub fn stretch(
     starts[i].mul_int(shares.cuts).add(shares.amounts[i].mul_int(direction.sign))
   })
 
-  rate = shares.rate.mul_int(direction.sign)
-  ExactLine { children, held, room, scale: scale.mul_int(shares.cuts), widths, rate }
+  gain = shares.rate.mul_int(direction.sign)
+  ExactLine { children, held, room, scale: scale.mul_int(shares.cuts), widths, gain }
+}
+
+// The same, for a line on which no child is held.
+pub fn stretch_all(children: [Sizing], gap: Pixels, width: Pixels) -> ExactLine {
+  stretch(children, List.filled(children.size, none), gap, width)
 }

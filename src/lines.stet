@@ -29,7 +29,7 @@ pub data Line {
   widths: List<Pixels>,
   spare: Int,
   overflow: Int,
-  rate: Fraction,
+  rate: ProofOnly<Fraction>,
 }
 
 pub spec fn accounts_for(line: Line, gap: Int, width: Int) -> Bool {
@@ -87,7 +87,7 @@ pub fn round(exact: ExactLine) -> Line {
     widths,
     spare: max(left_over, 0),
     overflow: max(-left_over, 0),
-    rate: Fraction(exact.rate, exact.scale),
+    rate: proof_only(exact.rate()),
   }
 }
 
@@ -102,5 +102,5 @@ pub fn fit(children: [Sizing], gap: Pixels, width: Pixels) -> Line {
 
   claim result.overflow == max(needed_width(children, gap) - width, 0)
 
-  round(exact_lines.stretch(children, List.filled(children.size, none), gap, width))
+  round(exact_lines.stretch_all(children, gap, width))
 }

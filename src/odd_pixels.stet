@@ -57,22 +57,18 @@ fn has_odd_pixel(child: Sizing, width: Pixels, rate: Fraction) -> Bool {
 
 // How many more odd pixels a child can take. That's none if its weight is 0. Its limits, and
 // staying within a pixel of its twins, come before `odd_pixels`.
-fn capacity(line: Line, named: Size) -> Int {
+fn capacity(line: Line, rate: Fraction, named: Size) -> Int {
   child = line.children[named]
   width = line.widths[named]
-  to_limit = if line.rate.top.is_negative() {
-    width - child.smallest()
-  } else {
-    child.largest() - width
-  }
+  to_limit = if rate.top.is_negative() { width - child.smallest() } else { child.largest() - width }
 
   if line.children.count(other => other == child) == 1 { return to_limit }
-  if has_odd_pixel(child, width, line.rate) { 0 } else { min(to_limit, 1) }
+  if has_odd_pixel(child, width, rate) { 0 } else { min(to_limit, 1) }
 }
 
 // Gives the child at `named` as many of the others' odd pixels as it can take, from left to right.
-pub fn gather(line: Line, named: Size) -> Line {
-  proved require is_within_limits(line) and twins_match(line, line)
+pub fn gather(line: Line, rate: Fraction, named: Size) -> Line {
+  proved require rate == line.rate and is_within_limits(line) and twins_match(line, line)
   proved require every i, child in line.children { follows_rate(child, line.widths[i], line.rate) }
   claim is_gathered(result, named) and changes_little(line, result, named)
   claim result.rate == line.rate and result.widths.sum() == line.widths.sum()
@@ -80,13 +76,13 @@ pub fn gather(line: Line, named: Size) -> Line {
   claim if is_stopped(line, named) { result == line }
   claim if every i, child in line.children { line.widths[i] == child.largest() } { result == line }
 
-  step = if line.rate.top.is_negative() { -1 } else { 1 }
-  var widths = copy line.widths, wanted = capacity(line, named)
+  step = if rate.top.is_negative() { -1 } else { 1 }
+  var widths = copy line.widths, wanted = capacity(line, rate, named)
   for at, child in line.children {
     invariant widths.size == line.widths.size and widths.sum() == line.widths.sum()
-    invariant 0 <= wanted <= capacity(line, named)
-    invariant widths[named] == line.widths[named] + step * (capacity(line, named) - wanted)
-    invariant if wanted == capacity(line, named) { widths == line.widths }
+    invariant 0 <= wanted <= capacity(line, rate, named)
+    invariant widths[named] == line.widths[named] + step * (capacity(line, rate, named) - wanted)
+    invariant if wanted == capacity(line, rate, named) { widths == line.widths }
     invariant every i in at..widths.size { i == named or widths[i] == line.widths[i] }
     invariant every i in 0..at {
       i == named
@@ -94,7 +90,7 @@ pub fn gather(line: Line, named: Size) -> Line {
         or (wanted == 0 and widths[i] == line.widths[i])
     }
 
-    if wanted > 0 and at != named and has_odd_pixel(child, line.widths[at], line.rate) {
+    if wanted > 0 and at != named and has_odd_pixel(child, line.widths[at], rate) {
       widths[at] -= step
       widths[named] += step
       wanted -= 1

@@ -1,7 +1,9 @@
-import ./lines { fit }
+import ./exact_lines { stretch_all }
+import ./lines { fit, round }
 
 fn gathered(children: [Sizing], named: Size, width: Pixels) -> List<Pixels> {
-  gather(fit(children, 0, width), named).widths
+  exact = stretch_all(children, 0, width)
+  gather(round(exact), exact.rate(), named).widths
 }
 
 // Three children with a basis of 10, and then `last`. Spread evenly, 3 px go to all but the third.
@@ -114,7 +116,7 @@ test "the widths are a model's, wherever those keep the limits and the twins" (
     spread = fit(children, 0, width)
     free = width - children.sum(child => child.basis)
     for named, child in children {
-      widths = gather(spread, named).widths.map(w => Int(w))
+      widths = gathered(children, named, width).map(w => Int(w))
       weight = if free >= 0 { child.grow } else { child.shrink }
       if weight == 0 or spread.spare > 0 or spread.overflow > 0 {
         expect widths == spread.widths.map(w => Int(w))

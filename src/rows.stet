@@ -1,4 +1,5 @@
 // Lays out a row, on as many lines as it needs.
+import ./exact_lines
 import ./lines { Line, Sizing, accounts_for, is_within_limits, needed_width, twins_match }
 import ./odd_pixels { changes_little, is_gathered }
 import ./sharing { Pixels }
@@ -104,7 +105,11 @@ pub fn Row.lay_out(self, width: Pixels) -> List<Line> {
 
   claim terminates
 
-  fitted = twins.fit_together(break_lines(@children, @gap, @wraps, width), @gap, width)
-  if @odd_pixels is some(named) and fitted is [line] { return [odd_pixels.gather(line, named)] }
-  fitted
+  groups = break_lines(@children, @gap, @wraps, width)
+  if @odd_pixels is some(named) and groups is [group] {
+    exact = exact_lines.stretch_all(group, @gap, width)
+    return [odd_pixels.gather(lines.round(exact), exact.rate(), named)]
+  }
+
+  twins.fit_together(groups, @gap, width)
 }

@@ -1,7 +1,7 @@
 // Twins are identically configured siblings. When wrapping puts them on different lines, this
 // holds them all to the exact width that the tightest line gives them, and gives the room that it
 // frees to their neighbors.
-import ./exact_lines { ExactLine, stretch }
+import ./exact_lines { ExactLine, stretch, stretch_all }
 import ./fractions { Fraction }
 import ./lines { Line, Sizing, accounts_for, fit, follows_rate, is_within_limits, needed_width }
 import ./sharing { Pixels }
@@ -30,17 +30,43 @@ pub spec fn sets_width(line: Line, twin: Sizing) -> Bool {
 // A line whose widths may still change, and its position in the row.
 data Pending { at: Size, line: ExactLine }
 
-fn is_tighter(a: Pending, b: Pending) -> Bool {
-  Fraction(a.line.rate, a.line.scale).is_below(Fraction(b.line.rate, b.line.scale))
+fn is_tighter(a: Pending, b: Pending) -> Bool { a.line.rate().is_below(b.line.rate()) }
+
+// The children that are configured one way: how many are on pending lines, and the width that
+// they're held to.
+data Twins { pending: Int = 0, held: Fraction? = none }
+
+fn find_twins(groups: [List<Sizing>]) -> Map<Sizing, Twins> {
+  var twins = Map<Sizing, Twins>()
+  for group in groups {
+    for child in group { twins.get_or_insert(child, Twins {}).pending += 1 }
+  }
+
+  twins
 }
 
-// Holds the twins of each child on the line to that child's width, if they aren't held already.
-// Only a full line can keep a twin from growing.
-fn hold(line: ExactLine, edit held: Map<Sizing, Fraction>) {
-  if not line.is_full() { return }
+// Whether each held twin on the line has the width that it's held to.
+fn is_settled(line: ExactLine, twins: Map<Sizing, Twins>) -> Bool {
   for i, child in line.children {
-    if not held.has(child) {
-      held[child] = Fraction(line.widths[i], line.scale).simplified()
+    if line.held[i] is none and twins[child].held is some(held) and held.is_below(line.width(i)) {
+      return false
+    }
+  }
+
+  true
+}
+
+// Holds the twins of each child on the tightest line to that child's width, if the line is full. A
+// width is dropped once no line needs it, since a long chain of them could fill gigabytes.
+fn hold(tightest: ExactLine, edit twins: Map<Sizing, Twins>) {
+  is_full = tightest.is_full()
+  for i, child in tightest.children {
+    edit others = twins[child]
+    others.pending -= 1
+    if others.pending == 0 {
+      _ = twins.swap_remove(child)
+    } else if is_full and others.held is none {
+      others.held = tightest.width(i).simplified()
     }
   }
 }
@@ -65,24 +91,25 @@ pub fn fit_together(groups: [List<Sizing>], gap: Pixels, width: Pixels) -> List<
     }
   }
 
+  claim if groups is [group] { result == [fit(group, gap, width)] }
+
   if groups is [group] { return [fit(group, gap, width)] }
 
-  var pending = Heap<Pending>(), held = Map<Sizing, Fraction>()
+  var pending = Heap<Pending>(), twins = find_twins(groups)
   for at, group in groups {
-    line = stretch(group, List.filled(group.size, none), gap, width)
-    pending.push(Pending { at, line }, is_tighter)
+    pending.push(Pending { at, line: stretch_all(group, gap, width) }, is_tighter)
   }
 
   // Holding a twin can only loosen its other lines. So a line needn't be fitted again until it
   // comes first, and if it's up to date by then, it really is the tightest.
   var fitted = List<Line?>.filled(groups.size, none)
   while pending.pop(is_tighter) is some(Pending { at, line }) {
-    held_now = line.children.map(child => held.get(child))
-    if held_now == line.held {
-      hold(line, edit held)
+    if is_settled(line, twins) {
+      hold(line, edit twins)
       fitted[at] = lines.round(line)
     } else {
-      pending.push(Pending { at, line: stretch(line.children, held_now, gap, width) }, is_tighter)
+      held = line.children.map(child => twins[child].held)
+      pending.push(Pending { at, line: stretch(line.children, held, gap, width) }, is_tighter)
     }
   }
 
