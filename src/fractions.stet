@@ -45,7 +45,7 @@ pub fn over_common_bottom(fractions: [Fraction]) -> (List<Integer>, Integer) {
   for fraction in fractions {
     invariant common.value() > 0
 
-    if fraction.bottom != common {
+    if fraction.bottom is not :small(1) and fraction.bottom != common {
       common = common.mul(integers.cancel(common, fraction.bottom).1)
     }
   }

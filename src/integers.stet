@@ -23,12 +23,12 @@ fn from_big(take n: big.Integer) -> Integer {
   if n.to_int() is some(fitted) { :small(fitted) } else { :large(Frozen.of(n)) }
 }
 
-fn Integer.to_big(self) -> big.Integer {
-  claim result.value() == @value()
+fn Integer.to_big(self) -> Frozen<big.Integer> {
+  claim result.value.value() == @value()
 
   match self {
-    :small(n) => big.Integer.from_int(n)
-    :large(n) => n.value
+    :small(n) => Frozen.of(big.Integer.from_int(n))
+    :large(n) => n
   }
 }
 
@@ -38,41 +38,41 @@ pub fn Integer.to_int(self) -> Int {
   if self is :small(n) { n } else { panic("the number is too large for an Int") }
 }
 
-pub fn Integer.add(self, other: Integer) -> Integer {
+pub inline fn Integer.add(self, other: Integer) -> Integer {
   claim result.value() == @value() + other.value()
 
   if self is :small(a) and other is :small(b) and a.checked_add(b) is some(n) { return :small(n) }
-  from_big(@to_big().add(other.to_big()))
+  from_big(@to_big().add(other.to_big().value))
 }
 
 pub fn Integer.sub(self, other: Integer) -> Integer {
   claim result.value() == @value() - other.value()
 
   if self is :small(a) and other is :small(b) and a.checked_sub(b) is some(n) { return :small(n) }
-  from_big(@to_big().sub(other.to_big()))
+  from_big(@to_big().sub(other.to_big().value))
 }
 
-pub fn Integer.mul(self, other: Integer) -> Integer {
+pub inline fn Integer.mul(self, other: Integer) -> Integer {
   claim result.value() == @value() * other.value()
 
   if self is :small(a) and other is :small(b) and a.checked_mul(b) is some(n) { return :small(n) }
-  from_big(@to_big().mul(other.to_big()))
+  from_big(@to_big().mul(other.to_big().value))
 }
 
-pub fn Integer.mul_int(self, n: Int) -> Integer {
+pub inline fn Integer.mul_int(self, n: Int) -> Integer {
   claim result.value() == @value() * n
 
   @mul(Integer(n))
 }
 
-pub fn Integer.is_below(self, other: Integer) -> Bool {
+pub inline fn Integer.is_below(self, other: Integer) -> Bool {
   claim result == (@value() < other.value())
 
   if self is :small(a) and other is :small(b) { return a < b }
-  @to_big().compare(other.to_big()) < 0
+  @to_big().compare(other.to_big().value) < 0
 }
 
-pub fn Integer.is_negative(self) -> Bool {
+pub inline fn Integer.is_negative(self) -> Bool {
   claim result == (@value() < 0)
 
   @is_below(Integer(0))
@@ -88,7 +88,7 @@ pub fn Integer.div_rem(self, divisor: Integer) -> (Integer, Integer) {
     return (:small(a.floor_div(b)), :small(a.floor_mod(b)))
   }
 
-  division = @to_big().div_rem_floor(divisor.to_big()) else panic("the divisor is 0")
+  division = @to_big().div_rem_floor(divisor.to_big().value) else panic("the divisor is 0")
   (from_big(division.quotient), from_big(division.remainder))
 }
 
@@ -97,6 +97,7 @@ pub fn Integer.div_exact(self, divisor: Integer) -> Integer {
   proved require divisor.value() > 0
   claim result.value() * divisor.value() == @value()
 
+  if divisor is :small(1) { return self }
   (quotient, :small(0)) = @div_rem(divisor) else panic("the division has a remainder")
   quotient
 }

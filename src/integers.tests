@@ -2,9 +2,9 @@
 test "arithmetic matches big's on both sides of an Int's limits" (a: Int, b: Int, c: Int, d: Int) {
   (x, y) = (Integer(a).mul_int(b), Integer(c).mul_int(d))
   (big_x, big_y) = (big.Integer.from_int(a).mul_int(b), big.Integer.from_int(c).mul_int(d))
-  expect x.add(y).to_big() == big_x.add(big_y)
-  expect x.sub(y).to_big() == big_x.sub(big_y)
-  expect x.mul(y).to_big() == big_x.mul(big_y)
+  expect x.add(y).to_big().value == big_x.add(big_y)
+  expect x.sub(y).to_big().value == big_x.sub(big_y)
+  expect x.mul(y).to_big().value == big_x.mul(big_y)
   expect x.is_below(y) == (big_x.compare(big_y) < 0)
 }
 
