@@ -31,14 +31,19 @@ pub fn records(layout: Layout, screen_width: Pixels) -> Text {
   for index, row in layout.measure(screen_width) {
     measured = row else continue
     nested = layout.rows[index]
+    cells_by_line =
+      List.filled_by(measured.lines.size, at => line_cells(screen_width, nested, measured, at))
     if measured.places.all(place => place is none) {
-      out.write_row(line_cells(screen_width, nested, measured, 0) + ["", "", ""])
+      out.write_row(cells_by_line[0] + ["", "", ""])
     }
 
     for child, entry in measured.places {
       place = entry else continue
-      child_cells: List<Text> = [nested.child_names[child], "{place.x}", "{place.width}"]
-      out.write_row(line_cells(screen_width, nested, measured, place.line) + child_cells)
+      for cell in cells_by_line[place.line] { out.write_cell(cell) }
+      out.write_cell(nested.child_names[child])
+      out.write_cell("{place.x}")
+      out.write_cell("{place.width}")
+      out.end_row()
     }
   }
 
