@@ -21,6 +21,11 @@ pub spec fn Fraction.equals(self, other: Fraction) -> Bool {
   @is_at_most(other) and other.is_at_most(self)
 }
 
+pub proof fn order_is_transitive(a: Fraction, b: Fraction, c: Fraction) {
+  about a.is_at_most(b), b.is_at_most(c)
+  claim if a.is_at_most(b) and b.is_at_most(c) { a.is_at_most(c) }
+}
+
 pub fn Fraction.is_below(self, other: Fraction) -> Bool {
   claim result == not other.is_at_most(self)
 

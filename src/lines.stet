@@ -23,13 +23,13 @@ pub fn Sizing.largest(self) -> Pixels {
   if @grow == 0 { @basis } else { @max }
 }
 
-// `rate` is how far the children were stretched from their bases, and is negative if they shrank.
+// `exact` is what the widths were rounded from. Its fractions can be long, so only proofs keep it.
 pub data Line {
   children: List<Sizing>,
   widths: List<Pixels>,
   spare: Int,
   overflow: Int,
-  rate: ProofOnly<Fraction>,
+  exact: ProofOnly<ExactLine>,
 }
 
 pub spec fn accounts_for(line: Line, gap: Int, width: Int) -> Bool {
@@ -66,19 +66,100 @@ pub spec fn needed_width(children: [Sizing], gap: Int) -> Int {
   children.sum(child => child.smallest()) + gap * max(children.size - 1, 0)
 }
 
+// Whether a right edge is at the pixel nearest its exact place. A half goes right, unless the
+// line's children are narrower in total than their bases.
+spec fn is_nearest(edge: Int, place: Int, exact: ExactLine) -> Bool {
+  scale = exact.scale.value()
+  twice_error = 2 * (scale * edge - place)
+  if exact.room < exact.children.sum(child => child.basis) {
+    -scale <= twice_error < scale
+  } else {
+    -scale < twice_error <= scale
+  }
+}
+
+pub spec fn is_within_a_pixel(width: Int, exact: Fraction) -> Bool {
+  (width - 1) * exact.bottom.value() < exact.top.value() < (width + 1) * exact.bottom.value()
+}
+
+// Rule 19 of NOTES.md, given the line's exact widths.
+pub spec fn is_rounded(line: Line) -> Bool {
+  exact = line.exact
+  line.children == exact.children
+    and line.widths.size == exact.widths.size
+    and line.widths.sum() + line.spare - line.overflow == exact.room
+    and (line.spare == 0) == (not exact.has_spare())
+    and every i, width in line.widths {
+      is_within_a_pixel(width, exact.width(i))
+        and if not exact.has_spare() {
+          is_nearest(line.widths[..i + 1].sum(), exact.widths[..i + 1].sum(w => w.value()), exact)
+        } else {
+          exact.scale.value() * width <= exact.widths[i].value()
+        }
+    }
+}
+
+// What's true of every line, whether or not any of its children is held.
+pub spec fn is_sound(line: Line, gap: Int, width: Int) -> Bool {
+  is_rounded(line)
+    and is_within_limits(line)
+    and accounts_for(line, gap, width)
+    and line.overflow == max(needed_width(line.children, gap) - width, 0)
+}
+
+pub proof fn rounding_follows_rate(child: Sizing, width: Int, exact: Fraction, rate: Fraction) {
+  require is_within_a_pixel(width, exact), exact.bottom == rate.bottom
+  require exact.top.value() == exact_lines.width_at(child, rate.top.value(), rate.bottom.value())
+  claim follows_rate(child, width, rate)
+}
+
+pub proof fn rounding_keeps_close(a: Int, exact_a: Fraction, b: Int, exact_b: Fraction) {
+  require is_within_a_pixel(a, exact_a), is_within_a_pixel(b, exact_b), exact_a.equals(exact_b)
+  claim -1 <= a - b <= 1
+}
+
 // Rounds each right edge to the nearest pixel, so that errors don't build up along the line. If the
 // line has spare room, it rounds each width down instead.
 pub fn round(exact: ExactLine) -> Line {
+  spec scale = exact.scale.value()
+  claim result.exact == exact and is_rounded(result) and is_within_limits(result)
+  claim min(result.spare, result.overflow) == 0
+  claim if exact.fits_if_it_can() {
+    result.overflow == max(exact.children.sum(child => child.smallest()) - exact.room, 0)
+  }
+
   is_full = exact.is_full()
   has_shrunk = exact.room < exact.children.sum(child => child.basis)
 
   // Starting just short of half a pixel sends a half to the left.
   half = exact.scale.sub(Integer(if has_shrunk { 1 } else { 0 })).div_rem(Integer(2)).0
   var widths = List<Pixels>(), carry = if is_full { half } else { Integer(0) }
-  for width in exact.widths {
+  for at, width in exact.widths {
+    invariant widths.size == at and 0 <= carry.value() < scale
+    invariant if is_full {
+      scale * widths.sum() + carry.value() == exact.widths[..at].sum(w => w.value()) + half.value()
+    } else {
+      carry.value() == 0 and scale * widths.sum() <= exact.widths[..at].sum(w => w.value())
+    }
+
+    invariant every i in 0..at { is_within_a_pixel(widths[i], exact.width(i)) }
+    invariant every i in 0..at {
+      if is_full {
+        is_nearest(widths[..i + 1].sum(), exact.widths[..i + 1].sum(w => w.value()), exact)
+      } else {
+        scale * widths[i] <= exact.widths[i].value()
+      }
+    }
+
     (pixels, rest) = width.add(carry).div_rem(exact.scale)
     widths.push(pixels.to_int())
     if is_full { carry = rest }
+  }
+
+  prove every i, child in exact.children { child.smallest() <= widths[i] <= child.largest() }
+  prove if not exact.overflows() { widths.sum() <= exact.room }
+  prove if exact.overflows() and exact.fits_if_it_can() {
+    every i, child in exact.children { widths[i] == child.smallest() }
   }
 
   left_over = exact.room - widths.sum()
@@ -87,20 +168,30 @@ pub fn round(exact: ExactLine) -> Line {
     widths,
     spare: max(left_over, 0),
     overflow: max(-left_over, 0),
-    rate: proof_only(exact.rate()),
+    exact: proof_only(exact),
   }
 }
 
 pub fn fit(children: [Sizing], gap: Pixels, width: Pixels) -> Line {
-  claim result.children == children
+  claim result.children == children and is_rounded(result)
+  claim result.exact == exact_lines.stretch_all(children, gap, width)
   claim accounts_for(result, gap, width) and is_within_limits(result)
   claim twins_match(result, result)
-  claim every i, child in children { follows_rate(child, result.widths[i], result.rate) }
+  claim every i, child in children { follows_rate(child, result.widths[i], result.exact.rate()) }
   claim if result.spare > 0 {
     every i, child in children { result.widths[i] == child.largest() }
   }
 
   claim result.overflow == max(needed_width(children, gap) - width, 0)
 
-  round(exact_lines.stretch_all(children, gap, width))
+  line = round(exact_lines.stretch_all(children, gap, width))
+  prove every i, child in children {
+    follows_rate(child, line.widths[i], line.exact.rate())
+      and (line.spare == 0 or line.widths[i] == child.largest())
+  } by {
+    exact_lines.limits_apply(line.exact, i)
+    rounding_follows_rate(child, line.widths[i], line.exact.width(i), line.exact.rate())
+  }
+
+  line
 }

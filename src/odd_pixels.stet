@@ -6,6 +6,7 @@ import ./sharing { Pixels }
 
 // The child's width at this rate, if the fraction of a pixel is dropped from its share.
 pub spec fn whole_width(child: Sizing, rate: Fraction) -> Int {
+  opaque
   if rate.top.value() >= 0 {
     min(child.basis + child.grow * rate.top.value() / rate.bottom.value(), child.max)
   } else {
@@ -17,17 +18,17 @@ pub spec fn whole_width(child: Sizing, rate: Fraction) -> Int {
 spec fn is_stopped(line: Line, named: Int) -> Bool {
   child = line.children.get(named) else return false
   width = line.widths.get(named) else return false
-  width == (if line.rate.top.value() >= 0 { child.largest() } else { child.smallest() })
+  width == (if line.exact.rate().top.value() >= 0 { child.largest() } else { child.smallest() })
     or (line.children.count(other => other == child) > 1
-      and (width - whole_width(child, line.rate)).abs() == 1)
+      and (width - whole_width(child, line.exact.rate())).abs() == 1)
 }
 
 // Rule 17 of NOTES.md, and rule 6 for the children that aren't named.
 pub spec fn is_gathered(line: Line, named: Int) -> Bool {
   line.widths.size == line.children.size and every i, child in line.children {
     if i != named {
-      follows_rate(child, line.widths[i], line.rate)
-        and (line.widths[i] == whole_width(child, line.rate) or is_stopped(line, named))
+      follows_rate(child, line.widths[i], line.exact.rate())
+        and (line.widths[i] == whole_width(child, line.exact.rate()) or is_stopped(line, named))
     }
   }
 }
@@ -37,6 +38,14 @@ pub spec fn changes_little(before: Line, after: Line, named: Int) -> Bool {
   (after.children, after.spare, after.overflow) == (before.children, before.spare, before.overflow)
     and after.widths.size == before.widths.size
     and every i, width in before.widths { i == named or -1 <= after.widths[i] - width <= 1 }
+}
+
+proof fn at_most_one_odd_pixel(child: Sizing, width: Int, rate: Fraction) {
+  require child.smallest() <= width <= child.largest(), follows_rate(child, width, rate)
+
+  spec whole = whole_width(child, rate)
+  claim width == whole or width == whole + if rate.top.value() >= 0 { 1 } else { -1 }
+  claim child.smallest() <= whole <= child.largest() and follows_rate(child, whole, rate)
 }
 
 fn has_odd_pixel(child: Sizing, width: Pixels, rate: Fraction) -> Bool {
@@ -61,22 +70,30 @@ fn capacity(line: Line, rate: Fraction, named: Size) -> Int {
   child = line.children[named]
   width = line.widths[named]
   to_limit = if rate.top.is_negative() { width - child.smallest() } else { child.largest() - width }
-
   if line.children.count(other => other == child) == 1 { return to_limit }
   if has_odd_pixel(child, width, rate) { 0 } else { min(to_limit, 1) }
 }
 
 // Gives the child at `named` as many of the others' odd pixels as it can take, from left to right.
 pub fn gather(line: Line, rate: Fraction, named: Size) -> Line {
-  proved require rate == line.rate and is_within_limits(line) and twins_match(line, line)
-  proved require every i, child in line.children { follows_rate(child, line.widths[i], line.rate) }
+  proved require rate == line.exact.rate() and is_within_limits(line) and twins_match(line, line)
+  proved require every i, child in line.children { follows_rate(child, line.widths[i], rate) }
   claim is_gathered(result, named) and changes_little(line, result, named)
-  claim result.rate == line.rate and result.widths.sum() == line.widths.sum()
+  claim result.exact == line.exact and result.widths.sum() == line.widths.sum()
   claim is_within_limits(result) and twins_match(result, result)
   claim if is_stopped(line, named) { result == line }
   claim if every i, child in line.children { line.widths[i] == child.largest() } { result == line }
 
   step = if rate.top.is_negative() { -1 } else { 1 }
+  prove every i, child in line.children {
+    whole = whole_width(child, rate)
+    (line.widths[i] == whole or line.widths[i] == whole + step)
+      and child.smallest() <= whole <= child.largest()
+      and follows_rate(child, whole, rate)
+  } by {
+    at_most_one_odd_pixel(child, line.widths[i], rate)
+  }
+
   var widths = copy line.widths, wanted = capacity(line, rate, named)
   for at, child in line.children {
     invariant widths.size == line.widths.size and widths.sum() == line.widths.sum()
@@ -86,7 +103,7 @@ pub fn gather(line: Line, rate: Fraction, named: Size) -> Line {
     invariant every i in at..widths.size { i == named or widths[i] == line.widths[i] }
     invariant every i in 0..at {
       i == named
-        or widths[i] == whole_width(line.children[i], line.rate)
+        or widths[i] == whole_width(line.children[i], rate)
         or (wanted == 0 and widths[i] == line.widths[i])
     }
 
@@ -94,6 +111,13 @@ pub fn gather(line: Line, rate: Fraction, named: Size) -> Line {
       widths[at] -= step
       widths[named] += step
       wanted -= 1
+    }
+  }
+
+  // A child with a twin ends up with one odd pixel or none.
+  prove every i, child in line.children {
+    if i != named or line.children.count(other => other == child) > 1 {
+      widths[i] == whole_width(child, rate) or widths[i] == whole_width(child, rate) + step
     }
   }
 

@@ -46,7 +46,7 @@ fn break_lines(children: [Sizing], gap: Pixels, wraps: Bool, width: Pixels) -> L
   groups
 }
 
-// The claims are rules 1 to 6, 17 and 18 of NOTES.md, in order.
+// The claims are rules 1 to 6 and 17 to 19 of NOTES.md, in order.
 pub fn Row.lay_out(self, width: Pixels) -> List<Line> {
   claim every line in result { accounts_for(line, @gap, width) }
   claim every line in result {
@@ -97,19 +97,26 @@ pub fn Row.lay_out(self, width: Pixels) -> List<Line> {
   spec spread = twins.fit_together(break_lines(@children, @gap, @wraps, width), @gap, width)
   claim if @odd_pixels is none or result.size > 1 { result == spread }
   claim if @odd_pixels is some(named) and @children.get(named) is some(child) {
-    weight = if result[0].rate.top.value() >= 0 { child.grow } else { child.shrink }
+    weight = if result[0].exact.rate().top.value() >= 0 { child.grow } else { child.shrink }
     result.size == spread.size
       and (every i, line in spread { changes_little(line, result[i], named) })
       and if weight == 0 { result == spread }
   }
 
-  claim terminates
-
-  groups = break_lines(@children, @gap, @wraps, width)
-  if @odd_pixels is some(named) and groups is [group] {
-    exact = exact_lines.stretch_all(group, @gap, width)
-    return [odd_pixels.gather(lines.round(exact), exact.rate(), named)]
+  claim if result.size > 1 {
+    every line in result {
+      lines.is_rounded(line)
+        and every other in result { twins.twins_are_equal(line.exact, other.exact) }
+    }
   }
 
-  twins.fit_together(groups, @gap, width)
+  claim terminates
+
+  fitted = twins.fit_together(break_lines(@children, @gap, @wraps, width), @gap, width)
+  if @odd_pixels is some(named) and fitted is [line] {
+    rate = exact_lines.stretch_all(line.children, @gap, width).rate()
+    return [odd_pixels.gather(line, rate, named)]
+  }
+
+  fitted
 }

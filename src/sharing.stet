@@ -69,6 +69,18 @@ fn fill_round(slots: [Slot], pool: Pool) -> (List<Slot>, Pool) {
   (next, Pool { ..pool, parts, weight })
 }
 
+proof fn amounts_add_up(amounts: [Integer], slots: [Slot], pixel: Int, rate: Int) {
+  require amounts.size == slots.size
+  require every i, slot in slots {
+    amounts[i].value() == pixel * slot.taken() + rate * slot.open_weight()
+  }
+
+  claim amounts.sum(amount => amount.value())
+    == pixel * slots.sum(slot => slot.taken()) + rate * slots.sum(slot => slot.open_weight())
+
+  if slots.size > 0 { amounts_add_up(amounts[1..], slots[1..], pixel, rate) }
+}
+
 // Each part of the pixels that were shared out is cut into `cuts` smaller ones, so that every share
 // is a whole number of those. `rate` is how many of them go to each unit of weight.
 pub data Shares { amounts: List<Integer>, rate: Integer, cuts: Int }
@@ -131,5 +143,6 @@ pub fn share_out(pixels: Fraction, takers: [Taker]) -> Shares {
     if slot.is_full { pixel.mul_int(slot.taker.capacity) } else { rate.mul_int(slot.taker.weight) }
   })
 
+  proof amounts_add_up(amounts, slots, pixel.value(), rate.value())
   Shares { amounts, rate, cuts }
 }

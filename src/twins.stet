@@ -1,9 +1,14 @@
 // Twins are identically configured siblings. When wrapping puts them on different lines, this
 // holds them all to the exact width that the tightest line gives them, and gives the room that it
 // frees to their neighbors.
-import ./exact_lines { ExactLine, stretch, stretch_all }
+part twin_proofs
+
+import ./exact_lines { ExactLine, allows, room_for, stretch, stretch_all }
 import ./fractions { Fraction }
-import ./lines { Line, Sizing, accounts_for, fit, follows_rate, is_within_limits, needed_width }
+import ./lines {
+  Line, Sizing, accounts_for, fit, follows_rate, is_rounded, is_sound, is_within_limits,
+  needed_width,
+}
 import ./sharing { Pixels }
 
 spec fn is_split(groups: [List<Sizing>], child: Sizing) -> Bool {
@@ -16,7 +21,7 @@ pub spec fn has_own_share(line: Line, like: Sizing) -> Bool {
   line.widths.size == line.children.size and every i, child in line.children {
     if child == like {
       child.smallest() <= line.widths[i] <= child.largest()
-        and follows_rate(child, line.widths[i], line.rate)
+        and follows_rate(child, line.widths[i], line.exact.rate())
         and (line.spare == 0 or line.widths[i] == child.largest())
     }
   }
@@ -27,16 +32,41 @@ pub spec fn sets_width(line: Line, twin: Sizing) -> Bool {
   line.spare == 0 and line.children.has(twin) and has_own_share(line, twin)
 }
 
+pub spec fn twins_are_equal(a: ExactLine, b: ExactLine) -> Bool {
+  every i, child in a.children {
+    every j, other in b.children {
+      if child == other { a.width(i).equals(b.width(j)) }
+    }
+  }
+}
+
 // A line whose widths may still change, and its position in the row.
 data Pending { at: Size, line: ExactLine }
 
-fn is_tighter(a: Pending, b: Pending) -> Bool { a.line.rate().is_below(b.line.rate()) }
+// The tightest line stays last. A Heap would do, but proofs can only use its order if the
+// comparison always returns, which isn't proved of multiplying big integers.
+fn enqueue(edit pending: List<Frozen<Pending>>, take item: Frozen<Pending>) {
+  proved require is_loosest_first(pending)
+  claim is_loosest_first(pending) and is_permutation(pending, old pending + [old item])
+
+  rate = item.line.rate()
+  at = pending.partition_point(other => not other.line.rate().is_below(rate))
+  prove at == 0 or rate.is_at_most(pending[at - 1].line.rate())
+  prove at == pending.size or pending[at].line.rate().is_at_most(rate)
+  prove every i in 0..at { rate.is_at_most(pending[i].line.rate()) }
+  prove every i in at..pending.size { pending[i].line.rate().is_at_most(rate) }
+  pending.insert(at, item)
+}
 
 // The children that are configured one way: how many are on pending lines, and the width that
 // they're held to.
 data Twins { pending: Int = 0, held: Fraction? = none }
 
 fn find_twins(groups: [List<Sizing>]) -> Map<Sizing, Twins> {
+  claim every child: Sizing {
+    if result.get(child) is some(others) { others.held is none }
+  }
+
   var twins = Map<Sizing, Twins>()
   for group in groups {
     for child in group { twins.get_or_insert(child, Twins {}).pending += 1 }
@@ -47,6 +77,8 @@ fn find_twins(groups: [List<Sizing>]) -> Map<Sizing, Twins> {
 
 // Whether each held twin on the line has the width that it's held to.
 fn is_settled(line: ExactLine, twins: Map<Sizing, Twins>) -> Bool {
+  claim result == is_up_to_date(line, twins)
+
   for i, child in line.children {
     if line.held[i] is none and twins[child].held is some(held) and held.is_below(line.width(i)) {
       return false
@@ -59,8 +91,12 @@ fn is_settled(line: ExactLine, twins: Map<Sizing, Twins>) -> Bool {
 // Holds the twins of each child on the tightest line to that child's width, if the line is full. A
 // width is dropped once no line needs it, since a long chain of them could fill gigabytes.
 fn hold(tightest: ExactLine, edit twins: Map<Sizing, Twins>) {
+  claim is_held_by(tightest, tightest.children.size, old twins, twins)
+
   is_full = tightest.is_full()
   for i, child in tightest.children {
+    invariant is_held_by(tightest, i, old twins, twins)
+
     edit others = twins[child]
     others.pending -= 1
     if others.pending == 0 {
@@ -91,27 +127,72 @@ pub fn fit_together(groups: [List<Sizing>], gap: Pixels, width: Pixels) -> List<
     }
   }
 
-  claim if groups is [group] { result == [fit(group, gap, width)] }
+  claim every a in result {
+    is_rounded(a) and every b in result { twins_are_equal(a.exact, b.exact) }
+  }
+
+  claim if groups is [group] {
+    result is [line] and line.exact == stretch_all(group, gap, width)
+  }
 
   if groups is [group] { return [fit(group, gap, width)] }
 
-  var pending = Heap<Pending>(), twins = find_twins(groups)
+  var pending = List<Frozen<Pending>>(), twins = find_twins(groups)
   for at, group in groups {
-    pending.push(Pending { at, line: stretch_all(group, gap, width) }, is_tighter)
+    invariant is_loosest_first(pending)
+    invariant every item in pending {
+      item.at < at
+        and item.line.children == groups[item.at]
+        and item.line.room == room_for(item.line.children, gap, width)
+        and can_settle(item.line, twins)
+    }
+
+    invariant every i in 0..at { pending.count(item => item.at == i) == 1 }
+
+    enqueue(edit pending, Frozen.of(Pending { at, line: stretch_all(group, gap, width) }))
   }
 
-  // Holding a twin can only loosen its other lines. So a line needn't be fitted again until it
-  // comes first, and if it's up to date by then, it really is the tightest.
+  // Holding a twin can only loosen its other lines. So a line needn't be fitted again until its
+  // turn comes, and if it's up to date by then, it really is the tightest.
   var fitted = List<Line?>.filled(groups.size, none)
-  while pending.pop(is_tighter) is some(Pending { at, line }) {
+  while pending.pop() is some(Pending { at, line }) {
+    decreases (pending.size, pending.count(item => not is_up_to_date(item.line, twins)))
+    invariant is_loosest_first(pending)
+    invariant has_each_line(groups, gap, width, pending, fitted)
+    invariant widths_agree(pending, fitted, twins)
+    invariant is_held_fairly(groups, fitted, twins)
+
     if is_settled(line, twins) {
+      spec before = twins
       hold(line, edit twins)
-      fitted[at] = lines.round(line)
+      rounded = lines.round(line)
+      proof finishing_keeps_agreement(rounded, at, pending, fitted, before, twins)
+      proof finishing_holds_fairly(rounded, at, groups, fitted, before, twins)
+      fitted[at] = rounded
     } else {
       held = line.children.map(child => twins[child].held)
-      pending.push(Pending { at, line: stretch(line.children, held, gap, width) }, is_tighter)
+      refitted = Pending { at, line: stretch(line.children, held, gap, width) }
+      proof refitted_can_settle(line, refitted.line, twins)
+      prove every entry in fitted {
+        if entry is some(other) { is_no_wider(other.exact, refitted.line) }
+      } by {
+        if entry is some(other) {
+          refitted_is_no_narrower(other.exact, line, refitted.line, twins)
+        }
+      }
+
+      enqueue(edit pending, Frozen.of(refitted))
     }
   }
 
-  fitted.map(line => line else panic("a line was never fitted"))
+  finished = fitted.map(line => line else panic("a line was never fitted"))
+  prove every a in finished {
+    every b in finished {
+      twins_are_equal(a.exact, b.exact) and lines.twins_match(a, b)
+    }
+  } by {
+    equal_twins_match(a, b)
+  }
+
+  finished
 }

@@ -1,0 +1,142 @@
+// Lemmas on how exact widths change with their scale, with the rate and with holding some of them.
+part of exact_lines
+
+proof fn still_allowed(child: Sizing, width: Fraction, top: Int, bottom: Int) {
+  require allows(child, width), bottom > 0, top * width.bottom.value() == width.top.value() * bottom
+  claim bottom * child.smallest() <= top <= bottom * child.largest()
+}
+
+proof fn cutting_keeps_value(width: Fraction, top: Int, bottom: Int, cuts: Int) {
+  require top * width.bottom.value() == width.top.value() * bottom
+  claim top * cuts * width.bottom.value() == width.top.value() * (bottom * cuts)
+}
+
+proof fn width_is_basis_and_share(child: Sizing, direction: Direction, rate: Int, scale: Int) {
+  require rate >= 0, scale > 0
+
+  spec taking = taker(child, direction)
+  claim width_at(child, rate * direction.sign, scale)
+    == scale * child.basis + min(rate * taking.weight, scale * taking.capacity) * direction.sign
+}
+
+proof fn extreme_rates_reach_limits(child: Sizing, scale: Int) {
+  require scale > 0
+  claim width_at(child, scale * max_number, scale) == scale * child.largest()
+  claim width_at(child, -scale * max_number, scale) == scale * child.smallest()
+}
+
+proof fn width_scales(child: Sizing, rate: Int, scale: Int, factor: Int) {
+  require factor > 0
+  claim width_at(child, rate, scale) * factor == width_at(child, rate * factor, scale * factor)
+}
+
+proof fn width_rises(child: Sizing, low: Int, high: Int, scale: Int) {
+  require low <= high, scale > 0
+  claim width_at(child, low, scale) <= width_at(child, high, scale)
+}
+
+// Of two twins that aren't held, the one on the tighter line is no wider.
+pub proof fn tighter_is_narrower(a: ExactLine, i: Int, b: ExactLine, j: Int) {
+  require 0 <= i < a.children.size, 0 <= j < b.children.size, a.children[i] == b.children[j]
+  require a.held[i] is none, b.held[j] is none, a.rate().is_at_most(b.rate())
+  claim a.width(i).is_at_most(b.width(j))
+
+  spec child = a.children[i]
+  width_scales(child, a.gain.value(), a.scale.value(), b.scale.value())
+  width_scales(child, b.gain.value(), b.scale.value(), a.scale.value())
+  width_rises(
+    child,
+    a.gain.value() * b.scale.value(),
+    b.gain.value() * a.scale.value(),
+    a.scale.value() * b.scale.value(),
+  )
+}
+
+// A child is within its limits, and at one of them if its line can't fit exactly and it isn't held.
+pub proof fn limits_apply(line: ExactLine, i: Int) {
+  require 0 <= i < line.children.size
+
+  spec smallest = Fraction.whole(line.children[i].smallest())
+  spec largest = Fraction.whole(line.children[i].largest())
+  claim smallest.is_at_most(line.width(i)) and line.width(i).is_at_most(largest)
+  claim if line.held[i] is none and line.has_spare() { largest.is_at_most(line.width(i)) }
+  claim if line.held[i] is none and line.overflows() { line.width(i).is_at_most(smallest) }
+
+  extreme_rates_reach_limits(line.children[i], line.scale.value())
+}
+
+proof fn sums_combine(whole: [Integer], a: [Integer], a_times: Int, b: [Integer], b_times: Int) {
+  require a.size == whole.size, b.size == whole.size
+  require every i, item in whole {
+    item.value() == a[i].value() * a_times + b[i].value() * b_times
+  }
+
+  claim whole.sum(w => w.value())
+    == a.sum(w => w.value()) * a_times + b.sum(w => w.value()) * b_times
+
+  if a.size > 0 { sums_combine(whole[1..], a[1..], a_times, b[1..], b_times) }
+}
+
+proof fn sums_compare(a: [Integer], a_scale: Int, b: [Integer], b_scale: Int) {
+  require a.size == b.size,
+    every i in 0..a.size { a[i].value() * b_scale <= b[i].value() * a_scale }
+  claim a.sum(w => w.value()) * b_scale <= b.sum(w => w.value()) * a_scale
+  claim if a.sum(w => w.value()) * b_scale == b.sum(w => w.value()) * a_scale {
+    every i in 0..a.size { a[i].value() * b_scale == b[i].value() * a_scale }
+  }
+
+  if a.size > 0 {
+    sums_compare(a[..a.size - 1], a_scale, b[..a.size - 1], b_scale)
+  }
+}
+
+// Narrowing a line's children can't make it overflow, and leaves room unless nothing has changed.
+proof fn narrowing_frees_room(before: ExactLine, after: ExactLine) {
+  require after.children == before.children, after.room == before.room
+  require every i in 0..after.children.size { after.width(i).is_at_most(before.width(i)) }
+  claim if after.overflows() { before.overflows() }
+  claim if not after.has_spare() and not before.overflows() {
+    every i in 0..after.children.size { before.width(i).is_at_most(after.width(i)) }
+  }
+
+  sums_compare(after.widths, after.scale.value(), before.widths, before.scale.value())
+}
+
+// Whether `after` is the same line with more children held, none to more than it had.
+pub spec fn is_refitted(before: ExactLine, after: ExactLine) -> Bool {
+  after.children == before.children and after.room == before.room and every i, held in after.held {
+    if held is none { before.held[i] is none } else { after.width(i).is_at_most(before.width(i)) }
+  }
+}
+
+pub proof fn refitting_adds_no_overflow(before: ExactLine, after: ExactLine) {
+  require before.fits_if_it_can(), is_refitted(before, after)
+  claim after.fits_if_it_can()
+
+  if after.overflows() {
+    prove every i in 0..after.children.size { after.width(i).is_at_most(before.width(i)) } by {
+      limits_apply(before, i)
+      limits_apply(after, i)
+    }
+
+    narrowing_frees_room(before, after)
+  }
+}
+
+pub proof fn refitting_widens_the_rest(before: ExactLine, after: ExactLine, at: Int) {
+  require before.fits_if_it_can(), is_refitted(before, after)
+  require 0 <= at < after.children.size, after.held[at] is none
+  claim before.width(at).is_at_most(after.width(at))
+
+  limits_apply(before, at)
+  limits_apply(after, at)
+  if before.rate().is_at_most(after.rate()) {
+    tighter_is_narrower(before, at, after, at)
+  } else {
+    prove every i in 0..after.children.size { after.width(i).is_at_most(before.width(i)) } by {
+      if after.held[i] is none { tighter_is_narrower(after, i, before, i) }
+    }
+
+    narrowing_frees_room(before, after)
+  }
+}
