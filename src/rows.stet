@@ -110,6 +110,11 @@ pub fn Row.lay_out(self, width: Pixels) -> List<Line> {
     }
   }
 
+  // The rate that the claims above use for a row on one line is its exact one.
+  claim if result is [line] {
+    line.exact == exact_lines.stretch_all(line.children, @gap, width)
+  }
+
   claim terminates
 
   fitted = twins.fit_together(break_lines(@children, @gap, @wraps, width), @gap, width)
