@@ -1,5 +1,5 @@
 #!/usr/bin/env python3
-"""Runs the built program on large kits, and checks rules 1 to 7 and 18 of NOTES.md on what it prints.
+"""Runs the built program on large kits, and checks rules 1 to 7, 18 and 19 of NOTES.md on its output.
 
 It also checks that a kit with too many children is refused quickly.
 """
@@ -148,6 +148,32 @@ check_naming({"gap": "0px", "children": children}, "last", LIMIT, LIMIT)
 
 for name in ("2", "last"):
     check_naming({"gap": "3px", "children": children[:20] + children[-1:]}, name, 299_900, 300_400)
+
+
+def check_exact(sizings, exact_widths, width):
+    children = [
+        {"name": str(index), "min": low, "basis": low, "max": LIMIT, "grow": grow, "shrink": 1}
+        for index, (low, grow) in enumerate(sizings)
+    ]
+    records = check({"gap": "0px", "children": children}, width, width)
+    for record, exact in zip(records, exact_widths, strict=True):
+        assert abs(int(record["width"]) - exact) < 1 and record["spare"] == "0", record
+
+
+# Each line has seven twins of the child that ends the line above, so an error would grow sevenfold on each.
+grid = [(124_000_000 - max(index - 7, 0) // 8, 1) for index in range(100_000)]
+check_exact(grid, [Fraction(LIMIT - 1, 8)] * len(grid), LIMIT - 1)
+
+# Each line begins with a twin of the child that ends the line above, and makes the fractions 30 bits longer.
+kinds = [(330_000_000 - 1000 * index, 999_999_937 - index**2 % 101) for index in range(2001)]
+chain, exact_widths = [], []
+for start in range(0, len(kinds) - 1, 2):
+    line, held = kinds[start : start + 3], exact_widths[-1:]
+    free = line[len(held) :]
+    rate = Fraction(LIMIT - sum(held) - sum(low for low, _ in free)) / sum(grow for _, grow in free)
+    chain += line
+    exact_widths += held + [low + grow * rate for low, grow in free]
+check_exact(chain, exact_widths, LIMIT)
 
 
 def check_refused_cheaply(components):
