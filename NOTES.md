@@ -1,10 +1,7 @@
 # Notes
 
 ## Open questions
-- Should the child that `odd_pixels` names still count as identical to its siblings? The ticket
-  gives it all the odd pixels, but SPEC.md keeps identical siblings within a pixel (rule 3), and the
-  ticket doesn't lift that. So for now it does count: of four identical children with 3 px to share,
-  the named one gets 1, and the row can still shiver. Likewise it stops at its limits (rule 2).
+None.
 
 ## Rules that must always hold
 Rules 1 to 7 are about the values in force, and the children that aren't hidden.
@@ -40,20 +37,26 @@ Rules 1 to 7 are about the values in force, and the children that aren't hidden.
     Otherwise the row is measured as if it named no child.
 18. Naming a child never changes that row's line breaks, spare room or overflow, and changes no
     other child of that row by more than a pixel in width.
+19. In a wrapped row, every child is less than a pixel from its exact width, however many lines and
+    sets of identical siblings there are, and a line that the exact widths fill has no spare room.
+    Identical siblings all have the exact width that the tightest line gives them, and their
+    neighbors share the room that this frees.
 
 ## Other rules
 - Siblings are identically configured if their `min`, `basis`, `max`, `grow` and `shrink` in force
   are the same, whatever is inside them. They match across wrapped lines, and take the width that
   the tightest line gives them. So a card that's alone on the last line keeps the width of those
   above it, and the rest of its line is spare room.
-- That width is in whole pixels, and the other children on a line make up for its rounding. So one
-  that's beside many identical siblings can get several pixels narrower as the screen gets wider.
+- The tightest line is the one whose children gain the least, or lose the most, for each unit of
+  weight, leaving out those whose widths a tighter line has already set.
 - A row wraps only when its children can't shrink to fit. So unlike in CSS, children with a `basis`
   and no `min` shrink to nothing before they wrap.
 - Missing room is shared by `shrink` alone. Unlike in CSS, it isn't scaled by `basis`.
 - Children start at the left, so spare room and overflow are at the right. Odd pixels are spread
   along the line, unless rule 17 applies.
 - A child's exact share includes its part of what its siblings' limits turn down.
+- A named child still counts as identical to its siblings, and still stops at its limits, even
+  though its row may then shiver.
 - A named child that can't take all the odd pixels takes those of the leftmost children first, and
   the rest stay where they'd be if no child were named. If it has an identical sibling, it goes at
   most one pixel past its own exact share with the fraction dropped.

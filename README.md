@@ -81,6 +81,16 @@ A kit may have at most 100,000 children. That counts those of every component an
 every depth, hidden or not, with a used component's children counted again at each use. Both
 commands refuse a larger kit, and exit with 2.
 
+## Wrapped rows
+Identical siblings take the width that the tightest line gives them, and their neighbors on other
+lines share the room that this frees. These exact widths keep their fractions, and are only rounded
+at the end, so every child is less than a pixel from its own:
+
+- On a line that the exact widths fill, each child's right edge is at the pixel nearest its exact
+  place, as in a row on one line. A half goes right, unless the line's children are narrower in
+  total than their bases. Then it goes left.
+- On a line where they leave spare room, each is rounded down.
+
 ## Breakpoints
 A breakpoint changes a row or a child at the widths `from` to `to`, both included. They default to 0
 and no limit. This kit, example/breakpoints.json, narrows the menu on tablets. On phones it drops
@@ -149,7 +159,14 @@ share. From 800 to 803 px, `links` stays at 265 px, while `search` goes from 205
   hidden, or if its weight in force is 0 (`grow` if the row is growing, `shrink` if it's shrinking).
 - The named child never passes its `min` or `max`. **If it has an identical sibling, it takes at
   most one odd pixel,** since the two have to match to within a pixel. Those that it can't take
-  stay where they'd usually be. To let it take them all, make it differ, as with a large `max`.
+  stay where they'd usually be.
+- Making it differ from its siblings lets it take them all, but also stops it matching them when the
+  row wraps. Of four children with `min` 160, at 500, a `max` of 10000 takes the last from 166 px to
+  500. A `max` of 1000000000 is the same as none, so it does nothing.
+- The named child can get narrower as the screen gets wider: `search` is 208 px at 803, and
+  206 px at 804. So a row inside it can wrap and unwrap repeatedly.
+- Naming a small child with no `min` can take it to 0 px. With seven children of `basis` 100 and
+  then one of `basis` 6, at 700, the last is 5 px, but 0 if it's named.
 - Rows inside don't inherit `odd_pixels`, and a breakpoint can't set it.
 - The old module ignores it, so `compare` notes what it changes like any other change.
 
@@ -170,6 +187,9 @@ For every row at every width, whenever the calculation returns (`Row.lay_out`, i
 - The children on a line grow or shrink at one rate, in pixels for each unit of weight. Each gets
   its share at that rate, rounded up or down, or stops at its limit. This leaves out a child that
   matches an identical sibling on another, full line, and the child that takes the odd pixels.
+- In a wrapped row, the widths are rounded from exact ones as "Wrapped rows" says. So each is less
+  than a pixel from its exact width, and a line has spare room only if the exact widths leave some.
+  Identical siblings have equal exact widths. That those are the tightest line's is only tested.
 - If a row is on one line and names a child for its odd pixels, the other children's shares have
   their fractions dropped. This leaves out a row whose named child can't grow or shrink any further,
   or has an identical sibling and already has one odd pixel.
@@ -220,15 +240,14 @@ The proofs stop there. They don't cover how rows are found in a kit, the rest of
 the old module, or anything that's printed.
 
 ## What's checked at run time
-Indexes and arithmetic, and that the old module finds the same rows and the same number of children
-as this program. If one of these fails, the command panics and exits with 101.
+Indexes, lookups and arithmetic, that a common divisor or denominator divides exactly, and that the
+old module finds the same rows and the same number of children as this program. If one of these
+fails, the command panics and exits with 101.
 
 ## What's only tested
-- That it's the tightest line that sets the width of identical siblings on different lines. The
-  test allows several pixels of rounding for each child on the line.
-- That a line's rate gives the exact shares. The proofs allow any rate that fits the rounded widths,
-  so the widths are also checked against a model, both with `odd_pixels` (src/odd_pixels.tests) and
-  without it (src/sharing.tests).
+- That it's the tightest line that sets the exact width of identical siblings on different lines.
+  Generated rows have to match a model in exact fractions to the pixel (src/model_widths.tests).
+- Which odd pixels a named child takes if it can't take them all (src/odd_pixels.tests).
 - Decoding a kit, its defaults and refusals, reading a row's gap and its own breakpoints, and which
   child holds which row. `measure`'s whole output is compared with what generated kits mean, with
   and without breakpoints and `odd_pixels` (src/drawn_kits.tests).

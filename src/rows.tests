@@ -153,3 +153,15 @@ test "a named child takes the odd pixels only if its row is on one line" {
   expect widths(row, 543) == [[80, 200, 143, 96]]
   expect widths(row, 539) == [[114, 235, 174], [539]]
 }
+
+test "README.md's warnings on naming a small child, and on making it differ, are true" {
+  small = List.filled(7, Sizing { basis: 100 }) + [Sizing { basis: 6 }]
+  expect widths(Row { children: small }, 700)[0][7] == 5
+  expect widths(Row { children: small, odd_pixels: 7 }, 700)[0][7] == 0
+
+  card = Sizing { min: 160, basis: 160 }
+  for (max, last) in [(1_000_000_000, 166), (10_000, 500)] {
+    children = List.filled(3, card) + [Sizing { ..card, max }]
+    expect widths(Row { children, odd_pixels: 3 }, 500)[1][0] == last
+  }
+}
