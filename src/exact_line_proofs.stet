@@ -6,11 +6,6 @@ proof fn still_allowed(child: Sizing, width: Fraction, top: Int, bottom: Int) {
   claim bottom * child.smallest() <= top <= bottom * child.largest()
 }
 
-proof fn cutting_keeps_value(width: Fraction, top: Int, bottom: Int, cuts: Int) {
-  require top * width.bottom.value() == width.top.value() * bottom
-  claim top * cuts * width.bottom.value() == width.top.value() * (bottom * cuts)
-}
-
 proof fn width_is_basis_and_share(child: Sizing, direction: Direction, rate: Int, scale: Int) {
   require rate >= 0, scale > 0
 
@@ -133,6 +128,7 @@ pub proof fn refitting_widens_the_rest(before: ExactLine, after: ExactLine, at: 
   if before.rate().is_at_most(after.rate()) {
     tighter_is_narrower(before, at, after, at)
   } else {
+    // At a lower rate no child is wider, so the line is only still full if none is narrower.
     prove every i in 0..after.children.size { after.width(i).is_at_most(before.width(i)) } by {
       if after.held[i] is none { tighter_is_narrower(after, i, before, i) }
     }

@@ -143,9 +143,6 @@ pub fn stretch(
     }
   } by {
     prove shares.amounts[i].value() == 0
-    if entry is some(given) {
-      cutting_keeps_value(given, starts[i].value(), scale.value(), shares.cuts)
-    }
   }
 
   prove every i, child in children {

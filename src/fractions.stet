@@ -48,8 +48,6 @@ pub fn over_common_bottom(fractions: [Fraction]) -> (List<Integer>, Integer) {
 
   var common = Integer(1)
   for fraction in fractions {
-    invariant common.value() > 0
-
     if fraction.bottom is not :small(1) and fraction.bottom != common {
       common = common.mul(integers.cancel(common, fraction.bottom).1)
     }

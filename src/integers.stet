@@ -110,7 +110,6 @@ pub fn cancel(a: Integer, b: Integer) -> (Integer, Integer) {
   var divisor = b, rest = a.div_rem(b).1
   while Integer(0).is_below(rest) {
     decreases rest.value()
-    invariant divisor.value() > 0 and rest.value() >= 0
 
     (divisor, rest) = (rest, divisor.div_rem(rest).1)
   }
@@ -122,11 +121,7 @@ pub fn total(numbers: [Integer]) -> Integer {
   claim result.value() == numbers.sum(n => n.value())
 
   var sum = Integer(0)
-  for at, number in numbers {
-    invariant sum.value() == numbers[..at].sum(n => n.value())
-
-    sum = sum.add(number)
-  }
+  for number in numbers { sum = sum.add(number) }
 
   sum
 }

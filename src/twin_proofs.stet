@@ -88,10 +88,10 @@ proof fn tightest_is_no_wider(tightest: ExactLine, other: ExactLine, twins: Map<
     }
   } by {
     if twins[child].held is some(held) {
+      // The held width lies between the two.
       prove tightest.width(i).is_at_most(held) and held.is_at_most(other.width(j))
     } else if is_final(other, twins) {
       exact_lines.limits_apply(tightest, i)
-      prove Fraction.whole(child.largest()).is_at_most(other.width(j))
     } else {
       exact_lines.tighter_is_narrower(tightest, i, other, j)
     }
@@ -137,8 +137,6 @@ proof fn tightest_becomes_final(
     if line.held[i] is none and line.has_spare() {
       line.width(i).equals(Fraction.whole(child.largest()))
     }
-  } by {
-    exact_lines.limits_apply(line, i)
   }
 }
 
@@ -188,7 +186,6 @@ proof fn unheld_has_own_share(line: Line, child: Sizing, twins: Map<Sizing, Twin
     }
   } by {
     prove line.exact.held[i] is none
-    exact_lines.limits_apply(line.exact, i)
     lines.rounding_follows_rate(child, line.widths[i], line.exact.width(i), line.exact.rate())
   }
 }
@@ -272,6 +269,7 @@ proof fn finishing_keeps_agreement(
   prove every item in pending {
     is_no_wider(tightest, item.line) and can_settle(item.line, after)
   } by {
+    // What the tightest line holds is no more than a pending line has.
     tightest_is_no_wider(tightest, item.line, before)
     pending_can_still_settle(tightest, item.line, before, after)
   }
@@ -281,16 +279,8 @@ proof fn finishing_keeps_agreement(
       is_no_wider(tightest, other.exact) and is_final(other.exact, after)
     }
   } by {
-    if entry is some(other) {
-      tightest_is_no_wider(tightest, other.exact, before)
-      finished_stays_final(tightest, other.exact, before, after)
-    }
+    if entry is some(other) { finished_stays_final(tightest, other.exact, before, after) }
   }
-}
-
-proof fn two_lines_split(groups: [List<Sizing>], child: Sizing, a: Int, b: Int) {
-  require 0 <= a < groups.size, 0 <= b < groups.size
-  claim if a != b and groups[a].has(child) and groups[b].has(child) { is_split(groups, child) }
 }
 
 proof fn finishing_holds_fairly(
@@ -324,7 +314,6 @@ proof fn finishing_holds_fairly(
     }
   } by {
     prove next[i] == entry
-    two_lines_split(groups, child, i, at)
   }
 
   prove every child in line.children {
@@ -333,7 +322,6 @@ proof fn finishing_holds_fairly(
     }
   } by {
     unheld_has_own_share(line, child, before)
-    prove next[at] == line
   }
 }
 
