@@ -91,6 +91,9 @@ at the end, so every child is less than a pixel from its own:
   total than their bases. Then it goes left.
 - On a line where they leave spare room, each is rounded down.
 
+The fractions grow with the number of lines that a line's widths depend on, and with their weights.
+A contrived row with 33,000 such lines, and different weights of up to 1,000,000,000, takes 7 GB.
+
 ## Breakpoints
 A breakpoint changes a row or a child at the widths `from` to `to`, both included. They default to 0
 and no limit. This kit, example/breakpoints.json, narrows the menu on tablets. On phones it drops
