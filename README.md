@@ -44,8 +44,9 @@ fractions and the new ones don't, and there's no other allowance for that. Round
 deeply nested rows, and so pass a small tolerance.
 
 **measure** prints the new measurements as CSV, with a record for each child at each screen width.
-`spare` and `overflow` are for the child's whole line, and `x` is from the left edge of its row.
-A row with no children to show has one record, with its last three cells empty.
+`x` is from the left edge of the child's row. `spare` and `overflow` are for its whole line, and are
+at the right. A row with no children to show has one record, with its last three cells empty. Names
+are quoted where CSV needs it, but **a spreadsheet may evaluate a name such as `=1+1`.**
 
     screen_width,row,row_width,gap,line,spare,overflow,child,x,width
     400,toolbar,400,8,1,0,0,logo,0,82
