@@ -210,7 +210,7 @@ data TooManyChildren {}
 
 // Counts without expanding any use, so its time and memory depend only on the size of the file.
 fn KitJson.check_size(self) {
-  // Rule 12 of NOTES.md.
+  // A kit is refused for its size only if it has more than 100,000 children.
   spec rows = @components.values() + @layouts.values()
   claim if fails TooManyChildren { @has_at_least(rows, 100_001) }
 

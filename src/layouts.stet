@@ -73,7 +73,8 @@ fn place_children(fitted: [Line], gap: Pixels) -> List<Place> {
   places
 }
 
-// Rules 2 and 3 of NOTES.md, for the places that the commands read and the children that a kit has.
+// Whether each child is within its limits, and within a pixel of its identical siblings. This is
+// about the places that the commands read, and not the lines that those come from.
 spec fn keeps_limits_and_twins(places: [Place], children: [Sizing]) -> Bool {
   places.size == children.size and every i, child in children {
     child.min <= places[i].width <= child.max and every j, other in children {
@@ -147,7 +148,8 @@ fn measure_row(in_force: RowInForce, width: Pixels) -> MeasuredRow {
 pub fn Layout.measure(self, screen_width: Pixels) -> List<MeasuredRow?> {
   claim result.size == @rows.size
 
-  // Rule 13 of NOTES.md.
+  // A row is measured exactly as if it had been written with the values in force and without its
+  // hidden children.
   claim every i, entry in result {
     if entry is some(measured) {
       written = @rows[i].row

@@ -82,7 +82,8 @@ pub spec fn is_within_a_pixel(width: Int, exact: Fraction) -> Bool {
   (width - 1) * exact.bottom.value() < exact.top.value() < (width + 1) * exact.bottom.value()
 }
 
-// Rule 19 of NOTES.md, given the line's exact widths.
+// Whether each width is less than a pixel from its exact one. If the exact widths fill the line, it
+// has no spare room and each right edge is at the nearest pixel. Otherwise each is rounded down.
 pub spec fn is_rounded(line: Line) -> Bool {
   exact = line.exact
   line.children == exact.children

@@ -23,7 +23,8 @@ spec fn is_stopped(line: Line, named: Int) -> Bool {
       and (width - whole_width(child, line.exact.rate())).abs() == 1)
 }
 
-// Rule 17 of NOTES.md, and rule 6 for the children that aren't named.
+// Whether each child but the named one has its share to within a pixel, and keeps an odd pixel only
+// if the named child can take no more.
 pub spec fn is_gathered(line: Line, named: Int) -> Bool {
   line.widths.size == line.children.size and every i, child in line.children {
     if i != named {
@@ -33,7 +34,8 @@ pub spec fn is_gathered(line: Line, named: Int) -> Bool {
   }
 }
 
-// Rule 18 of NOTES.md, for one line.
+// Whether the line keeps its children, spare room and overflow, and no width but the named child's
+// changes by more than a pixel.
 pub spec fn changes_little(before: Line, after: Line, named: Int) -> Bool {
   (after.children, after.spare, after.overflow) == (before.children, before.spare, before.overflow)
     and after.widths.size == before.widths.size

@@ -76,8 +76,9 @@ fn whole_shares(pixels: Int, takers: [(Int, Int)]) -> List<Int> {
   })
 }
 
-// The ticket's widths for a line that's full, whether or not they keep rules 2 and 3.
-fn as_the_ticket_says(children: [Sizing], named: Size, width: Pixels) -> List<Int> {
+// The widths on a full line if the named child took every odd pixel, even where that would pass its
+// limits or take it more than a pixel from a twin.
+fn if_all_were_gathered(children: [Sizing], named: Size, width: Pixels) -> List<Int> {
   free = width - children.sum(child => child.basis)
   takers = children.map(child => {
     if free >= 0 {
@@ -123,7 +124,7 @@ test "the widths are a model's, wherever those keep the limits and the twins" (
         continue
       }
 
-      expected = as_the_ticket_says(children, named, width)
+      expected = if_all_were_gathered(children, named, width)
       if keeps_limits_and_twins(children, expected) { expect widths == expected }
       expect keeps_limits_and_twins(children, widths) and widths.sum() == width
       for i in 0..children.size {

@@ -187,7 +187,7 @@ pub type ResponsiveChild {
   pub readonly own: ChildValues,
   pub readonly breakpoints: List<ChildBreakpoint>,
 }
-  // Rule 14 of NOTES.md.
+  // The limits in force never contradict each other, at any width.
   claim every width: Pixels { in_force(@own, @breakpoints, width).is_consistent() }
 
 pub fn ResponsiveChild.new(

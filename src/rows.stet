@@ -46,18 +46,23 @@ fn break_lines(children: [Sizing], gap: Pixels, wraps: Bool, width: Pixels) -> L
   groups
 }
 
-// The claims are rules 1 to 6 and 17 to 19 of NOTES.md, in order.
+// Returns the row's lines from the top down. Twins are identically configured siblings.
 pub fn Row.lay_out(self, width: Pixels) -> List<Line> {
+  // On each line, the children, the gaps and the spare room or overflow account for the width.
   claim every line in result { accounts_for(line, @gap, width) }
+
+  // No child is below its minimum or above its maximum.
   claim every line in result {
     line.widths.size == line.children.size
       and every i, child in line.children { child.min <= line.widths[i] <= child.max }
   }
 
+  // Twins differ by at most a pixel, even on different lines.
   claim every a in result {
     every b in result { twins_match(a, b) }
   }
 
+  // A child only leaves room that it could take if it has a twin on a full line.
   claim every line in result {
     every i, child in line.children {
       if line.spare > 0 and line.widths[i] < if child.grow > 0 { child.max } else { child.basis } {
@@ -66,23 +71,32 @@ pub fn Row.lay_out(self, width: Pixels) -> List<Line> {
     }
   }
 
+  // A line overflows by just what can't be shrunk away, and only if it can't wrap instead.
   claim every line in result {
     line.overflow == max(needed_width(line.children, @gap) - width, 0)
       and if line.overflow > 0 and @wraps { line.children.size == 1 }
   }
 
+  // On a line that overflows, each child that can shrink is at its minimum.
   claim every line in result {
     every i, child in line.children {
       if line.overflow > 0 and child.shrink > 0 { line.widths[i] == child.min }
     }
   }
 
+  // A row stays on one line if it may not wrap, or if it can shrink to fit.
   claim if not @wraps or needed_width(@children, @gap) <= width { result.size == 1 }
+
+  // Each line holds as many children as fit.
   claim every i in 1..result.size {
     is_filled(result[i - 1].children, result[i].children, @gap, width)
   }
 
+  // Wrapping never loses, repeats or reorders a child.
   claim result.map(line => line.children).flat_map(group => group) == @children
+
+  // Each child has its share by weight, to within a pixel, unless it matches a twin on another line
+  // or is configured like the child that takes the odd pixels.
   claim every line in result {
     every child in line.children {
       has_own_share(line, child)
@@ -92,10 +106,16 @@ pub fn Row.lay_out(self, width: Pixels) -> List<Line> {
     }
   }
 
+  // On one line, the named child takes as many odd pixels as it can, and the others have their
+  // shares.
   claim if @odd_pixels is some(named) and result.size == 1 { is_gathered(result[0], named) }
 
+  // `spread` is the row with no child named. Naming one changes nothing in a row that has wrapped.
   spec spread = twins.fit_together(break_lines(@children, @gap, @wraps, width), @gap, width)
   claim if @odd_pixels is none or result.size > 1 { result == spread }
+
+  // Naming a child keeps the line breaks, spare room and overflow, and changes no other child by
+  // more than a pixel. It changes nothing if the named child has no weight in the line's direction.
   claim if @odd_pixels is some(named) and @children.get(named) is some(child) {
     weight = if result[0].exact.rate().top.value() >= 0 { child.grow } else { child.shrink }
     result.size == spread.size
@@ -103,6 +123,7 @@ pub fn Row.lay_out(self, width: Pixels) -> List<Line> {
       and if weight == 0 { result == spread }
   }
 
+  // A wrapped row's widths are rounded once from exact ones, in which twins are equal.
   claim if result.size > 1 {
     every line in result {
       lines.is_rounded(line)
@@ -115,6 +136,7 @@ pub fn Row.lay_out(self, width: Pixels) -> List<Line> {
     line.exact == exact_lines.stretch_all(line.children, @gap, width)
   }
 
+  // Sharing out room again and again always comes to an end.
   claim terminates
 
   fitted = twins.fit_together(break_lines(@children, @gap, @wraps, width), @gap, width)

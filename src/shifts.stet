@@ -26,7 +26,8 @@ pub data Comparison {
 pub data Sweep { from: Pixels, to: Pixels, tolerance: Pixels }
 
 pub fn compare(layout: Layout, old_kit: OldKit, sweep: Sweep) -> Comparison {
-  // Rule 10 of NOTES.md, for the measurements that the old module returned.
+  // At a screen width that isn't listed, no child wraps, and each one's width and position on the
+  // screen are within the tolerance of those that the old module returned.
   claim if succeeds {
     every width in sweep.from..=sweep.to {
       result.screen_widths.has(width)

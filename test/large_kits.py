@@ -1,7 +1,8 @@
 #!/usr/bin/env python3
-"""Runs the built program on large kits, and checks rules 1 to 7, 18 and 19 of NOTES.md on its output.
+"""Runs the built program on large kits, and checks the widths that it prints.
 
-It also checks that a kit with too many children is refused quickly.
+They have to account for each row, keep their limits, match their identical siblings, waste no room and follow
+their weights. It also checks that a kit with too many children is refused quickly.
 """
 import collections
 import csv
