@@ -1,7 +1,7 @@
 // Compares a layout's old and new measurements at one screen width.
 import ./layouts { MeasuredRow, NestedRow, Parent, Place }
 import ./legacy { OldBox, OldRow }
-import ./sharing { Pixels }
+import ./units { Pixels }
 
 // Something that's measured in a row. A child is given by its position there.
 pub type Quantity =

@@ -1,8 +1,8 @@
 // Small kits for tests to generate, with their JSON and what README.md says that it means. Nothing
 // here calls the code that reads kits or follows their nesting.
-import ./lines { Sizing }
 import ./rows { Row }
-import ./sharing { Pixels }
+import ./sizings { Sizing }
+import ./units { Pixels }
 
 type Length = Int where 0 <= it <= 25
 type SmallWeight = Int where 0 <= it <= 9

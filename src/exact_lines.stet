@@ -3,8 +3,9 @@ part exact_line_proofs
 
 import ./fractions { Fraction }
 import ./integers { Integer }
-import ./lines { Sizing }
-import ./sharing { Pixels, Taker, max_number }
+import ./sharing { Taker }
+import ./sizings { Sizing }
+import ./units { Pixels, max_number }
 
 // `widths` and `gain` are in parts of a pixel, and `scale` parts make one.
 pub type ExactLine {

@@ -6,7 +6,7 @@ import ./layouts { Layout, NestedRow, Parent }
 import ./legacy { OldKit }
 import ./responsive_children { ChildBreakpoint, ChildValues, ResponsiveChild, is_consistent_in }
 import ./responsive_rows { GoesBy, ResponsiveRow, RowBreakpoint }
-import ./sharing { Pixels, Weight, max_number }
+import ./units { Pixels, Weight, max_number }
 
 // This is Python's limit on recursion, so the old module has never measured anything deeper.
 const max_row_depth = 1000

@@ -1,4 +1,4 @@
-import ./lines { Sizing }
+import ./sizings { Sizing }
 
 test "uses, inner rows, spacing and defaults are resolved" {
   source = `

@@ -1,8 +1,9 @@
 // Measures nested rows at one screen width.
-import ./lines { Line, Sizing }
+import ./lines { Line }
 import ./responsive_rows { ResponsiveRow, RowInForce, position_among_shown }
 import ./rows { Row }
-import ./sharing { Pixels }
+import ./sizings { Sizing }
+import ./units { Pixels }
 
 // The child that holds a row, by positions in `Layout.rows` and in that row's children.
 pub data Parent { row: Size, child: Size }

@@ -1,6 +1,6 @@
 // Calls the old Python module, legacy/kit_widths.py. legacy.py is the glue.
 import glue
-import ./sharing { Pixels }
+import ./units { Pixels }
 
 // The old module's lengths have fractions. `x` is from the left edge of the row.
 pub data OldBox { x: F64, width: F64 }

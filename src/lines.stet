@@ -2,26 +2,8 @@
 import ./exact_lines { ExactLine }
 import ./fractions { Fraction }
 import ./integers { Integer }
-import ./sharing { Pixels, Weight }
-
-// How a child is configured. It starts at `basis`, and grows or shrinks from there by its weights.
-pub data Sizing {
-  min: Pixels = 0,
-  basis: Pixels = 0,
-  max: Pixels = sharing.max_number,
-  grow: Weight = 1,
-  shrink: Weight = 1,
-} where min <= basis <= max
-
-pub fn Sizing.fixed(width: Pixels) -> Sizing { Sizing { min: width, basis: width, max: width } }
-
-pub fn Sizing.smallest(self) -> Pixels {
-  if @shrink == 0 { @basis } else { @min }
-}
-
-pub fn Sizing.largest(self) -> Pixels {
-  if @grow == 0 { @basis } else { @max }
-}
+import ./sizings { Sizing }
+import ./units { Pixels }
 
 // `exact` is what the widths were rounded from. Its fractions can be long, so only proofs keep it.
 pub data Line {

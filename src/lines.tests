@@ -27,6 +27,6 @@ test "children and gaps that can't shrink overflow" {
 }
 
 test "many children of the largest size can shrink" {
-  huge = Sizing { basis: sharing.max_number, shrink: sharing.max_number }
+  huge = Sizing { basis: units.max_number, shrink: units.max_number }
   expect fit(List.filled(20, huge), 0, 100).widths == List.filled(20, 5)
 }

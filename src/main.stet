@@ -7,8 +7,8 @@ import system
 import ./change_notes
 import ./kits { Kit }
 import ./measurements
-import ./sharing { Pixels }
 import ./shifts { Sweep }
+import ./units { Pixels }
 
 // Works out the widths in an interface kit's nested rows.
 data Options {

@@ -1,7 +1,7 @@
 // Writes the new measurements as CSV.
 import csv
 import ./layouts { Layout, MeasuredRow, NestedRow }
-import ./sharing { Pixels }
+import ./units { Pixels }
 
 pub const header = "screen_width,row,row_width,gap,line,spare,overflow,child,x,width\n"
 

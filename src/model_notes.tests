@@ -2,7 +2,7 @@
 // difference in a list, and shares no code with changes, shifts, width_sets or change_notes.
 import ./drawn_kits { DrawnKit, ExpectedRow, printed_names }
 import ./legacy { OldKit, OldRow }
-import ./sharing { Pixels }
+import ./units { Pixels }
 
 // `rank` is where its note goes among those of its row. Being hidden has no `amount`.
 data Difference { rank: Int, words: Text, size: F64, amount: Text? }

@@ -1,7 +1,7 @@
 // A slow model of the widths on a row's lines, in exact fractions. It shares no arithmetic with the
 // program.
 import big { Integer }
-import ./lines { Sizing }
+import ./sizings { Sizing }
 
 data Ratio { top: Integer, bottom: Integer }
 

@@ -1,8 +1,9 @@
 // Moves a line's odd pixels to one child. A child has an odd pixel if its share of the extra or the
 // missing room was rounded up.
 import ./fractions { Fraction }
-import ./lines { Line, Sizing, follows_rate, is_within_limits, twins_match }
-import ./sharing { Pixels }
+import ./lines { Line, follows_rate, is_within_limits, twins_match }
+import ./sizings { Sizing }
+import ./units { Pixels }
 
 // The child's width at this rate, if the fraction of a pixel is dropped from its share.
 pub spec fn whole_width(child: Sizing, rate: Fraction) -> Int {

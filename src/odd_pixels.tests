@@ -38,7 +38,7 @@ test "it stays within a pixel of its twins" {
 }
 
 test "the largest numbers don't overflow" {
-  most = sharing.max_number
+  most = units.max_number
   children = List.filled(20, Sizing { basis: most, shrink: most })
   expect gathered(children + [Sizing { min: 1, basis: most, shrink: most }], 20, 2101)
     == List.filled(20, Pixels(101)) + [81]

@@ -1,7 +1,7 @@
 // Works out the values that are in force for a child, and checks them at every width.
 import json { Json }
-import ./lines { Sizing }
-import ./sharing { Pixels, Weight, max_number }
+import ./sizings { Sizing }
+import ./units { Pixels, Weight, max_number }
 
 // Unlike a Sizing's, these may contradict each other.
 pub data ChildValues {

@@ -1,8 +1,8 @@
 // Works out the values that are in force for a row at one width.
-import ./lines { Sizing }
 import ./responsive_children { ResponsiveChild }
 import ./rows { Row }
-import ./sharing { Pixels, max_number }
+import ./sizings { Sizing }
+import ./units { Pixels, max_number }
 
 // Whose width the breakpoints of a row, and of its own children, go by.
 pub type GoesBy = screen | row

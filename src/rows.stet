@@ -1,9 +1,10 @@
 // Lays out a row, on as many lines as it needs.
 import ./exact_lines
-import ./lines { Line, Sizing, accounts_for, is_within_limits, needed_width, twins_match }
+import ./lines { Line, accounts_for, is_within_limits, needed_width, twins_match }
 import ./odd_pixels { changes_little, is_gathered }
-import ./sharing { Pixels }
+import ./sizings { Sizing }
 import ./twins { has_own_share, sets_width }
+import ./units { Pixels }
 
 pub data Row {
   children: List<Sizing>,

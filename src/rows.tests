@@ -1,4 +1,5 @@
 import ./model_widths { expected_widths }
+import ./sizings { fixed }
 
 fn widths(row: Row, width: Pixels) -> List<List<Pixels>> {
   row.lay_out(width).map(line => line.widths)
@@ -17,12 +18,12 @@ test "each line holds as many children as fit" {
 }
 
 test "a row that may not wrap overflows" {
-  row = Row { children: [Sizing.fixed(60), Sizing.fixed(60)], wraps: false }
+  row = Row { children: [fixed(60), fixed(60)], wraps: false }
   expect row.lay_out(100).map(line => line.overflow) == [20]
 }
 
 test "a child that's wider than its row overflows on a line of its own" {
-  row = Row { children: [Sizing.fixed(10), Sizing.fixed(130), Sizing.fixed(0)] }
+  row = Row { children: [fixed(10), fixed(130), fixed(0)] }
   expect row.lay_out(100).map(line => (line.spare, line.overflow)) == [(90, 0), (0, 30), (100, 0)]
 }
 
@@ -37,7 +38,7 @@ table Kind | sizing: Sizing {
   button   | Sizing { min: 400, basis: 900, max: 1200, shrink: 2 }
   label    | Sizing { basis: 700, shrink: 0 }
   hero     | Sizing { min: 1500, basis: 1800, grow: 5000, shrink: 5000 }
-  icon     | Sizing.fixed(300)
+  icon     | fixed(300)
 }
 
 test "twins are only held back by a line that's full" (kinds: List<Kind>, gap: u8, extra: u8) {
@@ -97,7 +98,7 @@ type RunSize = Int where 1 <= it <= 8
 type KindIndex = Int where 0 <= it < 6
 
 // The large ones are primes, so that a few lines' fractions outgrow any machine integer.
-table DrawnWeight | value: sharing.Weight {
+table DrawnWeight | value: units.Weight {
   one             | 1
   zero            | 0
   two             | 2
@@ -118,7 +119,7 @@ data DrawnRun {
 
 fn DrawnRun.sizing(self) -> Sizing {
   basis = @min + (@basis_above_min else 0)
-  max = @max_above_basis.map(extra => basis + extra) else sharing.max_number
+  max = @max_above_basis.map(extra => basis + extra) else units.max_number
   Sizing { min: @min, basis, max, grow: @grow.value, shrink: @shrink.value }
 }
 

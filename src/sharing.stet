@@ -1,12 +1,7 @@
 // Shares out pixels by weight, exactly. What one taker has no capacity for goes to the others.
 import ./fractions { Fraction }
 import ./integers { Integer }
-
-// The largest length or weight. It keeps the totals of a row far inside an Int.
-pub const max_number = 1_000_000_000
-
-pub type Pixels = Int where 0 <= it <= max_number
-pub type Weight = Int where 0 <= it <= max_number
+import ./units { Pixels, Weight, max_number }
 
 pub data Taker { weight: Weight, capacity: Pixels }
 

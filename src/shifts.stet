@@ -2,7 +2,7 @@
 import ./changes { Change, Quantity, Snapshot }
 import ./layouts { Layout, NestedRow }
 import ./legacy { OldKit }
-import ./sharing { Pixels }
+import ./units { Pixels }
 import ./width_sets { WidthSet }
 
 // One quantity's changes in one direction, over all the screen widths that were compared.

@@ -6,10 +6,10 @@ part twin_proofs
 import ./exact_lines { ExactLine, allows, room_for, stretch, stretch_all }
 import ./fractions { Fraction }
 import ./lines {
-  Line, Sizing, accounts_for, fit, follows_rate, is_rounded, is_sound, is_within_limits,
-  needed_width,
+  Line, accounts_for, fit, follows_rate, is_rounded, is_sound, is_within_limits, needed_width,
 }
-import ./sharing { Pixels }
+import ./sizings { Sizing }
+import ./units { Pixels }
 
 spec fn is_split(groups: [List<Sizing>], child: Sizing) -> Bool {
   groups.count(group => group.has(child)) > 1

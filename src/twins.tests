@@ -1,3 +1,5 @@
+import ./sizings { fixed }
+
 const card = Sizing { min: 100, basis: 100 }
 const banner = Sizing { min: 200, basis: 200 }
 
@@ -24,13 +26,13 @@ test "it takes that room even if it has a twin of its own" {
 test "a twin takes the room that a much heavier neighbor gives up" {
   light = Sizing { min: 100, basis: 100 }
   heavy = Sizing { min: 300, basis: 300, grow: 1000 }
-  expect widths_and_spare([[light, heavy], [heavy, Sizing.fixed(190)], [light]], 500)
+  expect widths_and_spare([[light, heavy], [heavy, fixed(190)], [light]], 500)
     == [([190, 310], 0), ([310, 190], 0), ([190], 310)]
 }
 
 test "it shares that room with a neighbor that has no twin" {
   light = Sizing { min: 100, basis: 100 }
   heavy = Sizing { min: 300, basis: 300, grow: 1000 }
-  expect widths_and_spare([[light, heavy, Sizing {}], [heavy, Sizing.fixed(190)], [light]], 500)
+  expect widths_and_spare([[light, heavy, Sizing {}], [heavy, fixed(190)], [light]], 500)
     == [([145, 310, 45], 0), ([310, 190], 0), ([145], 355)]
 }

@@ -1,5 +1,5 @@
 // Collects screen widths as runs, such as 320–480.
-import ./sharing { Pixels }
+import ./units { Pixels }
 
 data Run { first: Pixels, last: Pixels } where first <= last
 

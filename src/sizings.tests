@@ -1,0 +1,3 @@
+// Sizings for other modules' tests.
+
+pub fn fixed(width: Pixels) -> Sizing { Sizing { min: width, basis: width, max: width } }
