@@ -57,9 +57,9 @@ fn enqueue(edit pending: List<Frozen<Pending>>, take item: Frozen<Pending>) {
   pending.insert(at, item)
 }
 
-// The children that are configured one way: how many are on pending lines, and the width that
-// they're held to.
-data Twins { pending: Int = 0, held: Fraction? = none }
+// The children that are configured one way: how many have no final width yet, and the width that
+// those are held to.
+data Twins { unfinished: Int = 0, held: Fraction? = none }
 
 fn find_twins(groups: [List<Sizing>]) -> Map<Sizing, Twins> {
   claim every child: Sizing {
@@ -68,7 +68,7 @@ fn find_twins(groups: [List<Sizing>]) -> Map<Sizing, Twins> {
 
   var twins = Map<Sizing, Twins>()
   for group in groups {
-    for child in group { twins.get_or_insert(child, Twins {}).pending += 1 }
+    for child in group { twins.get_or_insert(child, Twins {}).unfinished += 1 }
   }
 
   twins
@@ -87,9 +87,9 @@ fn is_settled(line: ExactLine, twins: Map<Sizing, Twins>) -> Bool {
   true
 }
 
-// Holds the twins of each child on the tightest line to that child's width, if the line is full. A
-// width is dropped once no line needs it, since a long chain of them could fill gigabytes.
-fn hold(tightest: ExactLine, edit twins: Map<Sizing, Twins>) {
+// Brings `twins` up to date now that the tightest line's widths are final. If that line is full,
+// its children's twins on other lines are held to those widths.
+fn record_finished(tightest: ExactLine, edit twins: Map<Sizing, Twins>) {
   claim is_held_by(tightest, tightest.children.size, old twins, twins)
 
   is_full = tightest.is_full()
@@ -97,8 +97,9 @@ fn hold(tightest: ExactLine, edit twins: Map<Sizing, Twins>) {
     invariant is_held_by(tightest, i, old twins, twins)
 
     edit others = twins[child]
-    others.pending -= 1
-    if others.pending == 0 {
+    others.unfinished -= 1
+    if others.unfinished == 0 {
+      // No other line needs this width, and a long chain of them could fill gigabytes.
       _ = twins.swap_remove(child)
     } else if is_full and others.held is none {
       others.held = tightest.width(i).simplified()
@@ -163,7 +164,7 @@ pub fn fit_together(groups: [List<Sizing>], gap: Pixels, width: Pixels) -> List<
 
     if is_settled(line, twins) {
       spec before = twins
-      hold(line, edit twins)
+      record_finished(line, edit twins)
       rounded = lines.round(line)
       proof finishing_keeps_agreement(rounded, at, pending, fitted, before, twins)
       proof finishing_holds_fairly(rounded, at, groups, fitted, before, twins)
