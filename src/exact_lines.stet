@@ -3,73 +3,56 @@ part exact_line_proofs
 
 import ./fractions { Fraction }
 import ./integers { Integer }
+import ./rates { Direction, direction_of, width_top_at }
 import ./sharing { Taker }
 import ./sizings { Sizing }
 import ./units { Pixels, max_number }
 
-// `widths` and `gain` are in parts of a pixel, and `scale` parts make one.
 pub type ExactLine {
   pub readonly children: List<Sizing>,
   pub readonly held: List<Fraction?>,  // the width that each child had to have, if any
   pub readonly room: Int,              // in pixels, once the gaps are taken out
-  pub readonly scale: Integer,
-  pub readonly widths: List<Integer>,
-  pub readonly gain: Integer,  // for each unit of weight, and negative if they shrank
+  pub readonly rate: Fraction,         // of the children that aren't held
+  pub readonly tops: List<Integer>,    // of the widths, which all have the rate's bottom
 }
-  claim @scale.value() > 0 and @held.size == @children.size and @widths.size == @children.size
+  claim @held.size == @children.size and @tops.size == @children.size
   claim every i, child in @children {
-    @scale.value() * child.smallest() <= @widths[i].value() <= @scale.value() * child.largest()
+    bottom = @rate.bottom.value()
+    bottom * child.smallest() <= @tops[i].value() <= bottom * child.largest()
   }
 
   claim every i, child in @children {
     if @held[i] is some(width) {
-      @widths[i].value() * width.bottom.value() == width.top.value() * @scale.value()
+      @tops[i].value() * width.bottom.value() == width.top.value() * @rate.bottom.value()
     } else {
-      @widths[i].value() == width_at(child, @gain.value(), @scale.value())
+      @tops[i].value() == width_top_at(child, @rate)
     }
   }
 
   // The widths add up to the room, unless the line is stretched or squeezed as far as it goes.
-  claim if @widths.sum(width => width.value()) < @scale.value() * @room {
-    @gain.value() == @scale.value() * max_number
+  claim if @tops.sum(top => top.value()) < @rate.bottom.value() * @room {
+    @rate.top.value() == @rate.bottom.value() * max_number
   }
 
-  claim if @widths.sum(width => width.value()) > @scale.value() * @room {
-    @gain.value() == -@scale.value() * max_number
+  claim if @tops.sum(top => top.value()) > @rate.bottom.value() * @room {
+    @rate.top.value() == -@rate.bottom.value() * max_number
   }
 
-pub spec fn ExactLine.total(self) -> Int { @widths.sum(width => width.value()) }
-
-// How far the children that aren't held were stretched from their bases, in pixels for each unit of
-// weight.
-pub fn ExactLine.rate(self) -> Fraction { Fraction(@gain, @scale) }
-pub fn ExactLine.width(self, at: Int) -> Fraction { Fraction(@widths[at], @scale) }
+pub fn ExactLine.width(self, at: Int) -> Fraction { Fraction(@tops[at], @rate.bottom) }
 
 pub fn ExactLine.is_full(self) -> Bool {
   claim result == not @has_spare()
 
-  not integers.total(@widths).is_below(@scale.mul_int(@room))
+  not integers.total(@tops).is_below(@rate.bottom.mul_int(@room))
 }
 
-pub spec fn ExactLine.has_spare(self) -> Bool { @total() < @scale.value() * @room }
-pub spec fn ExactLine.overflows(self) -> Bool { @total() > @scale.value() * @room }
+spec fn ExactLine.total(self) -> Int { @tops.sum(top => top.value()) }
+pub spec fn ExactLine.has_spare(self) -> Bool { @total() < @rate.bottom.value() * @room }
+pub spec fn ExactLine.overflows(self) -> Bool { @total() > @rate.bottom.value() * @room }
 
 pub spec fn ExactLine.fits_if_it_can(self) -> Bool {
   not @overflows()
     or every i, child in @children { @width(i).is_at_most(Fraction.whole(child.smallest())) }
-}
-
-// The child's basis plus its weight times the rate, or else the limit that this would pass.
-pub spec fn width_at(child: Sizing, rate: Int, scale: Int) -> Int {
-  claim if scale > 0 {
-    scale * child.smallest() <= result <= scale * child.largest()
-  }
-
-  if rate >= 0 {
-    min(scale * child.basis + rate * child.grow, scale * child.max)
-  } else {
-    max(scale * child.basis + rate * child.shrink, scale * child.min)
-  }
 }
 
 pub spec fn allows(child: Sizing, width: Fraction) -> Bool {
@@ -81,16 +64,8 @@ pub spec fn room_for(children: [Sizing], gap: Int, width: Int) -> Int {
   width - gap * max(children.size - 1, 0)
 }
 
-table Direction | sign: Int {
-  grow          | 1
-  shrink        | -1
-}
-
 fn taker(child: Sizing, direction: Direction) -> Taker {
-  match direction {
-    :grow => Taker { weight: child.grow, capacity: child.max - child.basis }
-    :shrink => Taker { weight: child.shrink, capacity: child.basis - child.min }
-  }
+  Taker { weight: direction.weight(child), capacity: direction.slack(child, child.basis) }
 }
 
 // Gives each child its width in `held`, if it has one. The others share the rest of the line.
@@ -108,52 +83,62 @@ pub fn stretch(
   claim result.children == children and result.held == old held
   claim result.room == room_for(children, gap, width)
 
+  // Each child starts at its held width or its basis, and what's free is shared out from there.
   room = width - gap * max(children.size - 1, 0)
-  (starts, scale) = fractions.over_common_bottom(
+  (starts, bottom) = fractions.over_common_bottom(
     List.filled_by(children.size, i => held[i] else Fraction.whole(children[i].basis))
   )
 
-  free = scale.mul_int(room).sub(integers.total(starts))
-  direction: Direction = if free.is_negative() { :shrink } else { :grow }
+  free = Fraction(bottom.mul_int(room).sub(integers.total(starts)), bottom)
+  direction = direction_of(free)
   takers = List.filled_by(children.size, i => {
     if held[i] is none { taker(children[i], direction) } else { Taker { weight: 0, capacity: 0 } }
   })
 
-  shares = sharing.share_out(Fraction(free.mul_int(direction.sign), scale), takers)
-  widths = List.filled_by(children.size, i => {
-    starts[i].mul_int(shares.cuts).add(shares.amounts[i].mul_int(direction.sign))
+  shares = sharing.share_out(free.times(direction.sign), takers)
+  rate = shares.rate.times(direction.sign)
+
+  // The starts have to be put over the rate's bottom before the shares can be added to them.
+  factor = rate.bottom.div_exact(bottom)
+  tops = List.filled_by(children.size, i => {
+    starts[i].mul(factor).add(shares.tops[i].mul_int(direction.sign))
   })
 
-  gain = shares.rate.mul_int(direction.sign)
-  spec pixel = scale.value() * shares.cuts
   prove every i in 0..children.size {
-    widths[i].value()
-      == starts[i].value() * shares.cuts + shares.amounts[i].value() * direction.sign
+    tops[i].value() == starts[i].value() * factor.value() + shares.tops[i].value() * direction.sign
   }
 
   prove every i, child in children {
-    if held[i] is none { widths[i].value() == width_at(child, gain.value(), pixel) }
+    if held[i] is none { tops[i].value() == width_top_at(child, rate) }
   } by {
-    prove starts[i].value() == scale.value() * child.basis
-    width_is_basis_and_share(child, direction, shares.rate.value(), pixel)
+    prove starts[i].value() == bottom.value() * child.basis
+    width_is_basis_and_share(child, direction, shares.rate, rate)
   }
 
   prove every i, entry in held {
     if entry is some(given) {
-      widths[i].value() * given.bottom.value() == given.top.value() * pixel
+      tops[i].value() * given.bottom.value() == given.top.value() * rate.bottom.value()
     }
   } by {
-    prove shares.amounts[i].value() == 0
+    if entry is some(given) {
+      prove shares.tops[i].value() == 0
+      prove tops[i].value() == starts[i].value() * factor.value()
+      scaling_keeps_value(given, starts[i].value(), bottom.value(), factor.value())
+    }
   }
 
-  prove every i, child in children {
-    pixel * child.smallest() <= widths[i].value() <= pixel * child.largest()
-  } by {
-    if held[i] is some(given) { still_allowed(child, given, widths[i].value(), pixel) }
+  prove every i, child in children { allows(child, Fraction(tops[i], rate.bottom)) } by {
+    if held[i] is some(given) {
+      still_allowed(child, given, tops[i].value(), rate.bottom.value())
+    }
   }
 
-  proof sums_combine(widths, starts, shares.cuts, shares.amounts, direction.sign)
-  ExactLine { children, held, room, scale: scale.mul_int(shares.cuts), widths, gain }
+  spec shared = shares.tops.sum(top => top.value())
+  proof compare_tops(free.times(direction.sign), shared, rate.bottom.value(), factor.value())
+  proof sums_combine(tops, starts, factor.value(), shares.tops, direction.sign)
+  prove rate.bottom.value() * room - tops.sum(top => top.value())
+    == direction.sign * (free.top.value() * direction.sign * factor.value() - shared)
+  ExactLine { children, held, room, rate, tops }
 }
 
 // The same, for a line on which no child is held.

@@ -13,6 +13,8 @@ pub fn Fraction.new(take top: Integer, take bottom: Integer) -> Fraction {
 
 pub fn Fraction.whole(n: Int) -> Fraction { Fraction(Integer(n), Integer(1)) }
 
+pub fn Fraction.times(self, n: Int) -> Fraction { Fraction(@top.mul_int(n), @bottom) }
+
 pub spec fn Fraction.is_at_most(self, other: Fraction) -> Bool {
   @top.value() * other.bottom.value() <= other.top.value() * @bottom.value()
 }

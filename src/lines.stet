@@ -2,6 +2,7 @@
 import ./exact_lines { ExactLine }
 import ./fractions { Fraction }
 import ./integers { Integer }
+import ./rates { grows, width_top_at }
 import ./sizings { Sizing }
 import ./units { Pixels }
 
@@ -37,7 +38,7 @@ pub spec fn twins_match(a: Line, b: Line) -> Bool {
 // Whether `width` is the child's basis plus its weight times the rate, rounded up or down, or else
 // the limit that this would pass.
 pub spec fn follows_rate(child: Sizing, width: Int, rate: Fraction) -> Bool {
-  due = rate.top.value() * if rate.top.value() >= 0 { child.grow } else { child.shrink }
+  due = rate.top.value() * if grows(rate) { child.grow } else { child.shrink }
   gained = width - child.basis
   (width == child.smallest() or (gained - 1) * rate.bottom.value() < due)
     and (width == child.largest() or due < (gained + 1) * rate.bottom.value())
@@ -51,12 +52,12 @@ pub spec fn needed_width(children: [Sizing], gap: Int) -> Int {
 // Whether a right edge is at the pixel nearest its exact place. A half goes right, unless the
 // line's children are narrower in total than their bases.
 spec fn is_nearest(edge: Int, place: Int, exact: ExactLine) -> Bool {
-  scale = exact.scale.value()
-  twice_error = 2 * (scale * edge - place)
+  bottom = exact.rate.bottom.value()
+  twice_error = 2 * (bottom * edge - place)
   if exact.room < exact.children.sum(child => child.basis) {
-    -scale <= twice_error < scale
+    -bottom <= twice_error < bottom
   } else {
-    -scale < twice_error <= scale
+    -bottom < twice_error <= bottom
   }
 }
 
@@ -69,15 +70,15 @@ pub spec fn is_within_a_pixel(width: Int, exact: Fraction) -> Bool {
 pub spec fn is_rounded(line: Line) -> Bool {
   exact = line.exact
   line.children == exact.children
-    and line.widths.size == exact.widths.size
+    and line.widths.size == exact.tops.size
     and line.widths.sum() + line.spare - line.overflow == exact.room
     and (line.spare == 0) == (not exact.has_spare())
     and every i, width in line.widths {
       is_within_a_pixel(width, exact.width(i))
         and if not exact.has_spare() {
-          is_nearest(line.widths[..i + 1].sum(), exact.widths[..i + 1].sum(w => w.value()), exact)
+          is_nearest(line.widths[..i + 1].sum(), exact.tops[..i + 1].sum(t => t.value()), exact)
         } else {
-          exact.scale.value() * width <= exact.widths[i].value()
+          exact.rate.bottom.value() * width <= exact.tops[i].value()
         }
     }
 }
@@ -92,7 +93,7 @@ pub spec fn is_sound(line: Line, gap: Int, width: Int) -> Bool {
 
 pub proof fn rounding_follows_rate(child: Sizing, width: Int, exact: Fraction, rate: Fraction) {
   require is_within_a_pixel(width, exact), exact.bottom == rate.bottom
-  require exact.top.value() == exact_lines.width_at(child, rate.top.value(), rate.bottom.value())
+  require exact.top.value() == width_top_at(child, rate)
   claim follows_rate(child, width, rate)
 }
 
@@ -104,7 +105,7 @@ pub proof fn rounding_keeps_close(a: Int, exact_a: Fraction, b: Int, exact_b: Fr
 // Rounds each right edge to the nearest pixel, so that errors don't build up along the line. If the
 // line has spare room, it rounds each width down instead.
 pub fn round(exact: ExactLine) -> Line {
-  spec scale = exact.scale.value()
+  spec bottom = exact.rate.bottom.value()
   claim result.exact == exact and is_rounded(result) and is_within_limits(result)
   claim min(result.spare, result.overflow) == 0
   claim if exact.fits_if_it_can() {
@@ -115,26 +116,26 @@ pub fn round(exact: ExactLine) -> Line {
   has_shrunk = exact.room < exact.children.sum(child => child.basis)
 
   // Starting just short of half a pixel sends a half to the left.
-  half = exact.scale.sub(Integer(if has_shrunk { 1 } else { 0 })).div_rem(Integer(2)).0
+  half = exact.rate.bottom.sub(Integer(if has_shrunk { 1 } else { 0 })).div_rem(Integer(2)).0
   var widths = List<Pixels>(), carry = if is_full { half } else { Integer(0) }
-  for at, width in exact.widths {
-    invariant widths.size == at and 0 <= carry.value() < scale
+  for at, top in exact.tops {
+    invariant widths.size == at and 0 <= carry.value() < bottom
     invariant if is_full {
-      scale * widths.sum() + carry.value() == exact.widths[..at].sum(w => w.value()) + half.value()
+      bottom * widths.sum() + carry.value() == exact.tops[..at].sum(t => t.value()) + half.value()
     } else {
-      carry.value() == 0 and scale * widths.sum() <= exact.widths[..at].sum(w => w.value())
+      carry.value() == 0 and bottom * widths.sum() <= exact.tops[..at].sum(t => t.value())
     }
 
     invariant every i in 0..at { is_within_a_pixel(widths[i], exact.width(i)) }
     invariant every i in 0..at {
       if is_full {
-        is_nearest(widths[..i + 1].sum(), exact.widths[..i + 1].sum(w => w.value()), exact)
+        is_nearest(widths[..i + 1].sum(), exact.tops[..i + 1].sum(t => t.value()), exact)
       } else {
-        scale * widths[i] <= exact.widths[i].value()
+        bottom * widths[i] <= exact.tops[i].value()
       }
     }
 
-    (pixels, rest) = width.add(carry).div_rem(exact.scale)
+    (pixels, rest) = top.add(carry).div_rem(exact.rate.bottom)
     widths.push(pixels.to_int())
     if is_full { carry = rest }
   }
@@ -160,7 +161,7 @@ pub fn fit(children: [Sizing], gap: Pixels, width: Pixels) -> Line {
   claim result.exact == exact_lines.stretch_all(children, gap, width)
   claim accounts_for(result, gap, width) and is_within_limits(result)
   claim twins_match(result, result)
-  claim every i, child in children { follows_rate(child, result.widths[i], result.exact.rate()) }
+  claim every i, child in children { follows_rate(child, result.widths[i], result.exact.rate) }
   claim if result.spare > 0 {
     every i, child in children { result.widths[i] == child.largest() }
   }
@@ -169,11 +170,11 @@ pub fn fit(children: [Sizing], gap: Pixels, width: Pixels) -> Line {
 
   line = round(exact_lines.stretch_all(children, gap, width))
   prove every i, child in children {
-    follows_rate(child, line.widths[i], line.exact.rate())
+    follows_rate(child, line.widths[i], line.exact.rate)
       and (line.spare == 0 or line.widths[i] == child.largest())
   } by {
     exact_lines.limits_apply(line.exact, i)
-    rounding_follows_rate(child, line.widths[i], line.exact.width(i), line.exact.rate())
+    rounding_follows_rate(child, line.widths[i], line.exact.width(i), line.exact.rate)
   }
 
   line

@@ -2,13 +2,14 @@
 // missing room was rounded up.
 import ./fractions { Fraction }
 import ./lines { Line, follows_rate, is_within_limits, twins_match }
+import ./rates { direction_of, grows }
 import ./sizings { Sizing }
 import ./units { Pixels }
 
 // The child's width at this rate, if the fraction of a pixel is dropped from its share.
 pub spec fn whole_width(child: Sizing, rate: Fraction) -> Int {
   opaque
-  if rate.top.value() >= 0 {
+  if grows(rate) {
     min(child.basis + child.grow * rate.top.value() / rate.bottom.value(), child.max)
   } else {
     max(child.basis - child.shrink * -rate.top.value() / rate.bottom.value(), child.min)
@@ -19,9 +20,9 @@ pub spec fn whole_width(child: Sizing, rate: Fraction) -> Int {
 spec fn is_stopped(line: Line, named: Int) -> Bool {
   child = line.children.get(named) else return false
   width = line.widths.get(named) else return false
-  width == (if line.exact.rate().top.value() >= 0 { child.largest() } else { child.smallest() })
+  width == (if grows(line.exact.rate) { child.largest() } else { child.smallest() })
     or (line.children.count(other => other == child) > 1
-      and (width - whole_width(child, line.exact.rate())).abs() == 1)
+      and (width - whole_width(child, line.exact.rate)).abs() == 1)
 }
 
 // Whether each child but the named one has its share to within a pixel, and keeps an odd pixel only
@@ -29,8 +30,8 @@ spec fn is_stopped(line: Line, named: Int) -> Bool {
 pub spec fn is_gathered(line: Line, named: Int) -> Bool {
   line.widths.size == line.children.size and every i, child in line.children {
     if i != named {
-      follows_rate(child, line.widths[i], line.exact.rate())
-        and (line.widths[i] == whole_width(child, line.exact.rate()) or is_stopped(line, named))
+      follows_rate(child, line.widths[i], line.exact.rate)
+        and (line.widths[i] == whole_width(child, line.exact.rate) or is_stopped(line, named))
     }
   }
 }
@@ -47,23 +48,24 @@ proof fn at_most_one_odd_pixel(child: Sizing, width: Int, rate: Fraction) {
   require child.smallest() <= width <= child.largest(), follows_rate(child, width, rate)
 
   spec whole = whole_width(child, rate)
-  claim width == whole or width == whole + if rate.top.value() >= 0 { 1 } else { -1 }
+  claim width == whole or width == whole + if grows(rate) { 1 } else { -1 }
   claim child.smallest() <= whole <= child.largest() and follows_rate(child, whole, rate)
 }
 
 fn has_odd_pixel(child: Sizing, width: Pixels, rate: Fraction) -> Bool {
   spec whole = whole_width(child, rate)
   claim if child.smallest() <= width <= child.largest() and follows_rate(child, width, rate) {
-    width == whole + (if not result { 0 } else if rate.top.value() >= 0 { 1 } else { -1 })
+    width == whole + (if not result { 0 } else if grows(rate) { 1 } else { -1 })
       and child.smallest() <= whole <= child.largest()
       and follows_rate(child, whole, rate)
   }
 
+  direction = direction_of(rate)
+  due = rate.top.mul_int(direction.weight(child))
   gained = rate.bottom.mul_int(width - child.basis)
-  if rate.top.is_negative() {
-    gained.is_below(rate.top.mul_int(child.shrink))
-  } else {
-    rate.top.mul_int(child.grow).is_below(gained)
+  match direction {
+    :grow => due.is_below(gained)
+    :shrink => gained.is_below(due)
   }
 }
 
@@ -72,14 +74,14 @@ fn has_odd_pixel(child: Sizing, width: Pixels, rate: Fraction) -> Bool {
 fn capacity(line: Line, rate: Fraction, named: Size) -> Int {
   child = line.children[named]
   width = line.widths[named]
-  to_limit = if rate.top.is_negative() { width - child.smallest() } else { child.largest() - width }
+  to_limit = direction_of(rate).slack(child, width)
   if line.children.count(other => other == child) == 1 { return to_limit }
   if has_odd_pixel(child, width, rate) { 0 } else { min(to_limit, 1) }
 }
 
 // Gives the child at `named` as many of the others' odd pixels as it can take, from left to right.
 pub fn gather(line: Line, rate: Fraction, named: Size) -> Line {
-  proved require rate == line.exact.rate() and is_within_limits(line) and twins_match(line, line)
+  proved require rate == line.exact.rate and is_within_limits(line) and twins_match(line, line)
   proved require every i, child in line.children { follows_rate(child, line.widths[i], rate) }
   claim is_gathered(result, named) and changes_little(line, result, named)
   claim result.exact == line.exact and result.widths.sum() == line.widths.sum()
@@ -87,7 +89,7 @@ pub fn gather(line: Line, rate: Fraction, named: Size) -> Line {
   claim if is_stopped(line, named) { result == line }
   claim if every i, child in line.children { line.widths[i] == child.largest() } { result == line }
 
-  step = if rate.top.is_negative() { -1 } else { 1 }
+  step = direction_of(rate).sign
   prove every i, child in line.children {
     whole = whole_width(child, rate)
     (line.widths[i] == whole or line.widths[i] == whole + step)

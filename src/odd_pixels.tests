@@ -3,7 +3,7 @@ import ./lines { fit, round }
 
 fn gathered(children: [Sizing], named: Size, width: Pixels) -> List<Pixels> {
   exact = stretch_all(children, 0, width)
-  gather(round(exact), exact.rate(), named).widths
+  gather(round(exact), exact.rate, named).widths
 }
 
 // Three children with a basis of 10, and then `last`. Spread evenly, 3 px go to all but the third.

@@ -2,6 +2,7 @@
 import ./exact_lines
 import ./lines { Line, accounts_for, is_within_limits, needed_width, twins_match }
 import ./odd_pixels { changes_little, is_gathered }
+import ./rates { grows }
 import ./sizings { Sizing }
 import ./twins { has_own_share, sets_width }
 import ./units { Pixels }
@@ -118,7 +119,7 @@ pub fn Row.lay_out(self, width: Pixels) -> List<Line> {
   // Naming a child keeps the line breaks, spare room and overflow, and changes no other child by
   // more than a pixel. It changes nothing if the named child has no weight in the line's direction.
   claim if @odd_pixels is some(named) and @children.get(named) is some(child) {
-    weight = if result[0].exact.rate().top.value() >= 0 { child.grow } else { child.shrink }
+    weight = if grows(result[0].exact.rate) { child.grow } else { child.shrink }
     result.size == spread.size
       and (every i, line in spread { changes_little(line, result[i], named) })
       and if weight == 0 { result == spread }
@@ -142,7 +143,7 @@ pub fn Row.lay_out(self, width: Pixels) -> List<Line> {
 
   fitted = twins.fit_together(break_lines(@children, @gap, @wraps, width), @gap, width)
   if @odd_pixels is some(named) and fitted is [line] {
-    rate = exact_lines.stretch_all(line.children, @gap, width).rate()
+    rate = exact_lines.stretch_all(line.children, @gap, width).rate
     return [odd_pixels.gather(line, rate, named)]
   }
 

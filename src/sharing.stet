@@ -16,114 +16,113 @@ fn Slot.taken(self) -> Pixels {
   if @is_full { @taker.capacity } else { 0 }
 }
 
-// What's left for the takers that aren't full, and the total of their weights. `scale` parts make a
-// pixel.
-data Pool { parts: Integer, scale: Integer, weight: Int }
+// What's left for the takers that aren't full, and the total of their weights.
+data Pool { pixels: Fraction, weight: Int }
 
 fn Pool.overfills(self, slot: Slot) -> Bool {
   claim result
-    == (@scale.value() * slot.taker.capacity * @weight < @parts.value() * slot.open_weight())
+    == (@pixels.bottom.value() * slot.taker.capacity * @weight
+      < @pixels.top.value() * slot.open_weight())
 
-  @scale.mul_int(slot.taker.capacity).mul_int(@weight).is_below(@parts.mul_int(slot.open_weight()))
+  capacity = @pixels.bottom.mul_int(slot.taker.capacity)
+  capacity.mul_int(@weight).is_below(@pixels.top.mul_int(slot.open_weight()))
 }
 
 // One round: fills each slot whose share is more than it can take, and returns what's left.
 fn fill_round(slots: [Slot], pool: Pool) -> (List<Slot>, Pool) {
-  spec scale = pool.scale.value()
+  spec bottom = pool.pixels.bottom.value()
   proved require pool.weight == slots.sum(slot => slot.open_weight())
-  proved require pool.parts.value() >= 0 and scale > 0
+  proved require pool.pixels.top.value() >= 0
   claim result.0.size == slots.size
   claim every i, slot in slots {
     result.0[i] == Slot { ..slot, is_full: slot.is_full or pool.overfills(slot) }
   }
 
   claim result.1.weight == result.0.sum(slot => slot.open_weight())
-  claim result.1.parts.value() >= 0 and result.1.scale == pool.scale
-  claim result.1.parts.value() + scale * result.0.sum(slot => slot.taken())
-    == pool.parts.value() + scale * slots.sum(slot => slot.taken())
-  claim result.1.parts.value() * pool.weight >= pool.parts.value() * result.1.weight
+  claim result.1.pixels.top.value() >= 0 and result.1.pixels.bottom == pool.pixels.bottom
+  claim result.1.pixels.top.value() + bottom * result.0.sum(slot => slot.taken())
+    == pool.pixels.top.value() + bottom * slots.sum(slot => slot.taken())
+  claim result.1.pixels.top.value() * pool.weight >= pool.pixels.top.value() * result.1.weight
   claim if slots.any(slot => pool.overfills(slot)) { result.1.weight < pool.weight }
 
-  var next = List<Slot>(), parts = pool.parts, weight = pool.weight
+  var next = List<Slot>(), top = pool.pixels.top, weight = pool.weight
   for at, slot in slots {
     invariant weight == next.sum(s => s.open_weight()) + slots[at..].sum(s => s.open_weight())
-    invariant parts.value() + scale * next.sum(s => s.taken())
-      == pool.parts.value() + scale * slots[..at].sum(s => s.taken())
+    invariant top.value() + bottom * next.sum(s => s.taken())
+      == pool.pixels.top.value() + bottom * slots[..at].sum(s => s.taken())
 
-    // Filling a slot never lowers the others' shares, so the parts can't run out.
-    invariant parts.value() * pool.weight >= pool.parts.value() * weight
+    // Filling a slot never lowers the others' shares, so the pixels can't run out.
+    invariant top.value() * pool.weight >= pool.pixels.top.value() * weight
 
     if pool.overfills(slot) {
-      parts = parts.sub(pool.scale.mul_int(slot.taker.capacity))
+      top = top.sub(pool.pixels.bottom.mul_int(slot.taker.capacity))
       weight -= slot.taker.weight
     }
 
     next.push(Slot { ..slot, is_full: slot.is_full or pool.overfills(slot) })
   }
 
-  (next, Pool { ..pool, parts, weight })
+  (next, Pool { pixels: Fraction(top, pool.pixels.bottom), weight })
 }
 
-proof fn amounts_add_up(amounts: [Integer], slots: [Slot], pixel: Int, rate: Int) {
-  require amounts.size == slots.size
+proof fn shares_add_up(tops: [Integer], slots: [Slot], rate: Fraction) {
+  require tops.size == slots.size
   require every i, slot in slots {
-    amounts[i].value() == pixel * slot.taken() + rate * slot.open_weight()
+    tops[i].value() == rate.bottom.value() * slot.taken() + rate.top.value() * slot.open_weight()
   }
 
-  claim amounts.sum(amount => amount.value())
-    == pixel * slots.sum(slot => slot.taken()) + rate * slots.sum(slot => slot.open_weight())
+  claim tops.sum(top => top.value())
+    == rate.bottom.value() * slots.sum(slot => slot.taken())
+      + rate.top.value() * slots.sum(slot => slot.open_weight())
 
-  if slots.size > 0 { amounts_add_up(amounts[1..], slots[1..], pixel, rate) }
+  if slots.size > 0 { shares_add_up(tops[1..], slots[1..], rate) }
 }
 
-// Each part of the pixels that were shared out is cut into `cuts` smaller ones, so that every share
-// is a whole number of those. `rate` is how many of them go to each unit of weight.
-pub data Shares { amounts: List<Integer>, rate: Integer, cuts: Int }
+// `rate` is the pixels that go to each unit of weight. Each taker's share is a fraction that has
+// the rate's bottom, so only their tops are kept.
+pub data Shares { rate: Fraction, tops: List<Integer> }
 
 // Returns each taker's share of `pixels`.
 pub fn share_out(pixels: Fraction, takers: [Taker]) -> Shares {
   proved require pixels.top.value() >= 0
 
-  spec scale = pixels.bottom.value() * result.cuts
-  spec left_over = pixels.top.value() * result.cuts - result.amounts.sum(amount => amount.value())
+  spec bottom = result.rate.bottom.value()
+  spec left_over =
+    pixels.top.value() * bottom - result.tops.sum(top => top.value()) * pixels.bottom.value()
   claim terminates
-  claim result.amounts.size == takers.size and result.rate.value() >= 0 and result.cuts > 0
+  claim result.tops.size == takers.size and result.rate.top.value() >= 0
+  claim bottom % pixels.bottom.value() == 0
   claim every i, taker in takers {
-    result.amounts[i].value() == min(result.rate.value() * taker.weight, scale * taker.capacity)
+    result.tops[i].value() == min(result.rate.top.value() * taker.weight, bottom * taker.capacity)
   }
 
   // Pixels are only left over if nobody can take them.
   claim left_over >= 0
   claim if left_over > 0 {
     every i, taker in takers {
-      taker.weight == 0 or result.amounts[i].value() == scale * taker.capacity
+      taker.weight == 0 or result.tops[i].value() == bottom * taker.capacity
     }
   }
 
-  claim if left_over > 0 { result.rate.value() == scale * max_number }
+  claim if left_over > 0 { result.rate.top.value() == bottom * max_number }
 
   var slots = takers.map(taker => Slot { taker, is_full: false })
-  var pool = Pool {
-    parts: pixels.top,
-    scale: pixels.bottom,
-    weight: slots.sum(slot => slot.open_weight()),
-  }
-
+  var pool = Pool { pixels, weight: slots.sum(slot => slot.open_weight()) }
   while slots.any(slot => pool.overfills(slot)) {
     decreases pool.weight
     invariant slots.size == takers.size and every i, slot in slots { slot.taker == takers[i] }
-    invariant pool.scale == pixels.bottom and pool.parts.value() >= 0
+    invariant pool.pixels.bottom == pixels.bottom and pool.pixels.top.value() >= 0
 
     // No pixel is lost or made up.
-    invariant pool.parts.value() + pool.scale.value() * slots.sum(slot => slot.taken())
+    invariant pool.pixels.top.value() + pool.pixels.bottom.value() * slots.sum(slot => slot.taken())
       == pixels.top.value()
 
     // The rate only rises, so a slot that's been filled still deserves its capacity.
     invariant every slot in slots {
       if slot.is_full {
         slot.taker.weight > 0
-          and pool.scale.value() * slot.taker.capacity * pool.weight
-            <= pool.parts.value() * slot.taker.weight
+          and pool.pixels.bottom.value() * slot.taker.capacity * pool.weight
+            <= pool.pixels.top.value() * slot.taker.weight
       }
     }
 
@@ -131,13 +130,17 @@ pub fn share_out(pixels: Fraction, takers: [Taker]) -> Shares {
   }
 
   // With no weight left, every taker has all that it can take, as it would at the highest rate.
-  rate = if pool.weight == 0 { pool.scale.mul_int(max_number) } else { pool.parts }
-  cuts = max(pool.weight, 1)
-  pixel = pool.scale.mul_int(cuts)
-  amounts = slots.map(slot => {
-    if slot.is_full { pixel.mul_int(slot.taker.capacity) } else { rate.mul_int(slot.taker.weight) }
+  rate = if pool.weight == 0 {
+    Fraction(pixels.bottom.mul_int(max_number), pixels.bottom)
+  } else {
+    Fraction(pool.pixels.top, pixels.bottom.mul_int(pool.weight))
+  }
+
+  tops = slots.map(slot => {
+    Taker { weight, capacity } = slot.taker
+    if slot.is_full { rate.bottom.mul_int(capacity) } else { rate.top.mul_int(weight) }
   })
 
-  proof amounts_add_up(amounts, slots, pixel.value(), rate.value())
-  Shares { amounts, rate, cuts }
+  proof shares_add_up(tops, slots, rate)
+  Shares { rate, tops }
 }

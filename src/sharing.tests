@@ -4,7 +4,7 @@ fn shares(pixels: Pixels, takers: [(Weight, Pixels)], over: Size = 1) -> List<F6
     takers.map(((weight, capacity)) => Taker { weight, capacity }),
   )
 
-  shared.amounts.map(amount => F64(amount.to_int()) / F64(over * shared.cuts))
+  shared.tops.map(top => F64(top.to_int()) / F64(shared.rate.bottom.to_int()))
 }
 
 test "pixels are shared by weight" {
@@ -28,7 +28,7 @@ test "pixels are left over when nobody can take them" {
 test "the largest numbers don't overflow" {
   takers = List.filled(20, Taker { weight: max_number, capacity: max_number })
   shared = share_out(Fraction.whole(max_number), takers)
-  expect shared.amounts == List.filled(20, Integer(max_number / 20).mul_int(shared.cuts))
+  expect shared.tops == List.filled(20, shared.rate.bottom.mul_int(max_number / 20))
 }
 
 type SmallWeight = Int where 0 <= it <= 5

@@ -38,6 +38,7 @@ spec fn is_final(line: ExactLine, twins: Map<Sizing, Twins>) -> Bool {
 }
 
 spec fn is_up_to_date(line: ExactLine, twins: Map<Sizing, Twins>) -> Bool {
+  opaque
   every i, child in line.children {
     if line.held[i] is none and twins.get(child) is some(others) and others.held is some(held) {
       line.width(i).is_at_most(held)
@@ -71,7 +72,7 @@ spec fn is_held_by(
 
 spec fn is_loosest_first(pending: [Frozen<Pending>]) -> Bool {
   every i, item in pending {
-    every j in 0..i { item.line.rate().is_at_most(pending[j].line.rate()) }
+    every j in 0..i { item.line.rate.is_at_most(pending[j].line.rate) }
   }
 }
 
@@ -79,7 +80,7 @@ proof fn tightest_is_no_wider(tightest: ExactLine, other: ExactLine, twins: Map<
   require can_settle(tightest, twins), is_up_to_date(tightest, twins)
   require every child in tightest.children { twins.has(child) }
   require is_final(other, twins)
-    or (can_settle(other, twins) and tightest.rate().is_at_most(other.rate()))
+    or (can_settle(other, twins) and tightest.rate.is_at_most(other.rate))
   claim is_no_wider(tightest, other)
 
   prove every i, child in tightest.children {
@@ -174,6 +175,27 @@ proof fn refitted_is_no_narrower(
   }
 }
 
+spec fn count_stale(pending: [Frozen<Pending>], twins: Map<Sizing, Twins>) -> Int {
+  opaque
+
+  claim result >= 0
+
+  pending.count(item => not is_up_to_date(item.line, twins))
+}
+
+// Swapping the last pending line for its refitted self leaves fewer that are out of date.
+proof fn refitting_makes_progress(
+  before: [Frozen<Pending>],
+  refitted: Frozen<Pending>,
+  after: [Frozen<Pending>],
+  twins: Map<Sizing, Twins>,
+) {
+  require before.size > 0, not is_up_to_date(before[before.size - 1].line, twins)
+  require is_up_to_date(refitted.line, twins)
+  require is_permutation(after, before[..before.size - 1] + [refitted])
+  claim after.size == before.size and count_stale(after, twins) < count_stale(before, twins)
+}
+
 proof fn unheld_has_own_share(line: Line, child: Sizing, twins: Map<Sizing, Twins>) {
   require is_rounded(line), is_within_limits(line), can_settle(line.exact, twins)
   require twins.get(child) is some(others) and others.held is none
@@ -181,12 +203,12 @@ proof fn unheld_has_own_share(line: Line, child: Sizing, twins: Map<Sizing, Twin
 
   prove every i, other in line.children {
     if other == child {
-      follows_rate(child, line.widths[i], line.exact.rate())
+      follows_rate(child, line.widths[i], line.exact.rate)
         and (line.spare == 0 or line.widths[i] == child.largest())
     }
   } by {
     prove line.exact.held[i] is none
-    lines.rounding_follows_rate(child, line.widths[i], line.exact.width(i), line.exact.rate())
+    lines.rounding_follows_rate(child, line.widths[i], line.exact.width(i), line.exact.rate)
   }
 }
 
@@ -259,7 +281,7 @@ proof fn finishing_keeps_agreement(
     if entry is some(other) { is_no_wider(other.exact, tightest) }
   }
 
-  require every item in pending { tightest.rate().is_at_most(item.line.rate()) }
+  require every item in pending { tightest.rate.is_at_most(item.line.rate) }
   require is_held_by(tightest, tightest.children.size, before, after)
 
   claim widths_agree(pending, fitted.with_item_at(at, line), after)

@@ -21,7 +21,7 @@ pub spec fn has_own_share(line: Line, like: Sizing) -> Bool {
   line.widths.size == line.children.size and every i, child in line.children {
     if child == like {
       child.smallest() <= line.widths[i] <= child.largest()
-        and follows_rate(child, line.widths[i], line.exact.rate())
+        and follows_rate(child, line.widths[i], line.exact.rate)
         and (line.spare == 0 or line.widths[i] == child.largest())
     }
   }
@@ -49,11 +49,11 @@ fn enqueue(edit pending: List<Frozen<Pending>>, take item: Frozen<Pending>) {
   proved require is_loosest_first(pending)
   claim is_loosest_first(pending) and is_permutation(pending, old pending + [old item])
 
-  rate = item.line.rate()
-  at = pending.partition_point(other => not other.line.rate().is_below(rate))
-  prove at == pending.size or pending[at].line.rate().is_at_most(rate)
-  prove every i in 0..at { rate.is_at_most(pending[i].line.rate()) }
-  prove every i in at..pending.size { pending[i].line.rate().is_at_most(rate) }
+  rate = item.line.rate
+  at = pending.partition_point(other => not other.line.rate.is_below(rate))
+  prove at == pending.size or pending[at].line.rate.is_at_most(rate)
+  prove every i in 0..at { rate.is_at_most(pending[i].line.rate) }
+  prove every i in at..pending.size { pending[i].line.rate.is_at_most(rate) }
   pending.insert(at, item)
 }
 
@@ -155,13 +155,15 @@ pub fn fit_together(groups: [List<Sizing>], gap: Pixels, width: Pixels) -> List<
   // Holding a twin can only loosen its other lines. So a line needn't be fitted again until its
   // turn comes, and if it's up to date by then, it really is the tightest.
   var fitted = List<Line?>.filled(groups.size, none)
-  while pending.pop() is some(Pending { at, line }) {
-    decreases (pending.size, pending.count(item => not is_up_to_date(item.line, twins)))
+  loop {
+    decreases (pending.size, count_stale(pending, twins))
     invariant is_loosest_first(pending)
     invariant has_each_line(groups, gap, width, pending, fitted)
     invariant widths_agree(pending, fitted, twins)
     invariant is_held_fairly(groups, fitted, twins)
 
+    spec queued = pending
+    Pending { at, line } = pending.pop() else break
     if is_settled(line, twins) {
       spec before = twins
       record_finished(line, edit twins)
@@ -181,11 +183,15 @@ pub fn fit_together(groups: [List<Sizing>], gap: Pixels, width: Pixels) -> List<
         }
       }
 
+      spec requeued = Frozen.of(refitted)
       enqueue(edit pending, Frozen.of(refitted))
+      proof refitting_makes_progress(queued, requeued, pending, twins)
     }
   }
 
   finished = fitted.map(line => line else panic("a line was never fitted"))
+  prove finished.size == groups.size
+  prove every i, line in finished { line.children == groups[i] and is_sound(line, gap, width) }
   prove every a in finished {
     every b in finished {
       twins_are_equal(a.exact, b.exact) and lines.twins_match(a, b)
