@@ -2,7 +2,7 @@
 import ./exact_lines { ExactLine }
 import ./fractions { Fraction }
 import ./integers { Integer }
-import ./rates { grows, width_top_at }
+import ./rates { weight_at, width_top_at }
 import ./sizings { Sizing }
 import ./units { Pixels }
 
@@ -38,7 +38,7 @@ pub spec fn twins_match(a: Line, b: Line) -> Bool {
 // Whether `width` is the child's basis plus its weight times the rate, rounded up or down, or else
 // the limit that this would pass.
 pub spec fn follows_rate(child: Sizing, width: Int, rate: Fraction) -> Bool {
-  due = rate.top.value() * if grows(rate) { child.grow } else { child.shrink }
+  due = rate.top.value() * weight_at(child, rate)
   gained = width - child.basis
   (width == child.smallest() or (gained - 1) * rate.bottom.value() < due)
     and (width == child.largest() or due < (gained + 1) * rate.bottom.value())
@@ -156,6 +156,18 @@ pub fn round(exact: ExactLine) -> Line {
   }
 }
 
+pub proof fn unheld_children_have_shares(line: Line) {
+  require is_rounded(line), is_within_limits(line), every held in line.exact.held { held is none }
+  claim twins_match(line, line)
+  claim every i, child in line.children {
+    follows_rate(child, line.widths[i], line.exact.rate)
+      and (line.spare == 0 or line.widths[i] == child.largest())
+  } by {
+    exact_lines.limits_apply(line.exact, i)
+    rounding_follows_rate(child, line.widths[i], line.exact.width(i), line.exact.rate)
+  }
+}
+
 pub fn fit(children: [Sizing], gap: Pixels, width: Pixels) -> Line {
   claim result.children == children and is_rounded(result)
   claim result.exact == exact_lines.stretch_all(children, gap, width)
@@ -169,13 +181,6 @@ pub fn fit(children: [Sizing], gap: Pixels, width: Pixels) -> Line {
   claim result.overflow == max(needed_width(children, gap) - width, 0)
 
   line = round(exact_lines.stretch_all(children, gap, width))
-  prove every i, child in children {
-    follows_rate(child, line.widths[i], line.exact.rate)
-      and (line.spare == 0 or line.widths[i] == child.largest())
-  } by {
-    exact_lines.limits_apply(line.exact, i)
-    rounding_follows_rate(child, line.widths[i], line.exact.width(i), line.exact.rate)
-  }
-
+  proof unheld_children_have_shares(line)
   line
 }

@@ -2,7 +2,7 @@
 // missing room was rounded up.
 import ./fractions { Fraction }
 import ./lines { Line, follows_rate, is_within_limits, twins_match }
-import ./rates { direction_of, grows }
+import ./rates { direction_of, grows, weight_at }
 import ./sizings { Sizing }
 import ./units { Pixels }
 
@@ -87,6 +87,10 @@ pub fn gather(line: Line, rate: Fraction, named: Size) -> Line {
   claim result.exact == line.exact and result.widths.sum() == line.widths.sum()
   claim is_within_limits(result) and twins_match(result, result)
   claim if is_stopped(line, named) { result == line }
+  claim if line.children.get(named) is some(child) and weight_at(child, rate) == 0 {
+    result == line
+  }
+
   claim if every i, child in line.children { line.widths[i] == child.largest() } { result == line }
 
   step = direction_of(rate).sign

@@ -9,8 +9,12 @@ pub table Direction | sign: Int {
   shrink            | -1
 }
 
-// Claims use this and `width_top_at`, so that they don't share a slip with the code below.
+// Claims use these three, so that they don't share a slip with the code below.
 pub spec fn grows(rate: Fraction) -> Bool { rate.top.value() >= 0 }
+
+pub spec fn weight_at(child: Sizing, rate: Fraction) -> Int {
+  if grows(rate) { child.grow } else { child.shrink }
+}
 
 // The child's basis plus its weight times the rate, or else the limit that this would pass. It's
 // the top of a fraction that has the rate's bottom.

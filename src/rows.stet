@@ -2,7 +2,7 @@
 import ./exact_lines
 import ./lines { Line, accounts_for, is_within_limits, needed_width, twins_match }
 import ./odd_pixels { changes_little, is_gathered }
-import ./rates { grows }
+import ./rates { weight_at }
 import ./sizings { Sizing }
 import ./twins { has_own_share, sets_width }
 import ./units { Pixels }
@@ -112,17 +112,25 @@ pub fn Row.lay_out(self, width: Pixels) -> List<Line> {
   // shares.
   claim if @odd_pixels is some(named) and result.size == 1 { is_gathered(result[0], named) }
 
-  // `spread` is the row with no child named. Naming one changes nothing in a row that has wrapped.
-  spec spread = twins.fit_together(break_lines(@children, @gap, @wraps, width), @gap, width)
-  claim if @odd_pixels is none or result.size > 1 { result == spread }
+  // Naming a child never changes the line breaks, and changes nothing in a row that has wrapped.
+  spec broken = break_lines(@children, @gap, @wraps, width)
+  claim result.map(line => line.children) == broken
+  claim if @odd_pixels is none or result.size > 1 {
+    result == twins.fit_together(broken, @gap, width)
+  }
 
-  // Naming a child keeps the line breaks, spare room and overflow, and changes no other child by
-  // more than a pixel. It changes nothing if the named child has no weight in the line's direction.
-  claim if @odd_pixels is some(named) and @children.get(named) is some(child) {
-    weight = if grows(result[0].exact.rate) { child.grow } else { child.shrink }
-    result.size == spread.size
-      and (every i, line in spread { changes_little(line, result[i], named) })
-      and if weight == 0 { result == spread }
+  // On one line, it keeps the spare room and overflow, and changes no other child by more than a
+  // pixel. It changes nothing if the named child has no weight in the line's direction.
+  claim if result is [line] {
+    spread = lines.round(exact_lines.stretch_all(line.children, @gap, width))
+    if @odd_pixels is some(named) {
+      changes_little(spread, line, named)
+        and if @children.get(named) is some(child) and weight_at(child, line.exact.rate) == 0 {
+          line == spread
+        }
+    } else {
+      line == spread
+    }
   }
 
   // A wrapped row's widths are rounded once from exact ones, in which twins are equal.
@@ -141,11 +149,15 @@ pub fn Row.lay_out(self, width: Pixels) -> List<Line> {
   // Sharing out room again and again always comes to an end.
   claim terminates
 
-  fitted = twins.fit_together(break_lines(@children, @gap, @wraps, width), @gap, width)
-  if @odd_pixels is some(named) and fitted is [line] {
-    rate = exact_lines.stretch_all(line.children, @gap, width).rate
-    return [odd_pixels.gather(line, rate, named)]
+  groups = break_lines(@children, @gap, @wraps, width)
+  if @odd_pixels is some(named) and groups is [group] {
+    // Gathering needs the line's rate, which a rounded line doesn't keep.
+    exact = exact_lines.stretch_all(group, @gap, width)
+    rounded = lines.round(exact)
+    proof lines.unheld_children_have_shares(rounded)
+    prove group == @children and lines.is_sound(rounded, @gap, width)
+    return [odd_pixels.gather(rounded, exact.rate, named)]
   }
 
-  fitted
+  twins.fit_together(groups, @gap, width)
 }

@@ -132,7 +132,9 @@ pub fn fit_together(groups: [List<Sizing>], gap: Pixels, width: Pixels) -> List<
   }
 
   claim if groups is [group] {
-    result is [line] and line.exact == stretch_all(group, gap, width)
+    result is [line]
+      and line.exact == stretch_all(group, gap, width)
+      and line == lines.round(stretch_all(group, gap, width))
   }
 
   if groups is [group] { return [fit(group, gap, width)] }
