@@ -1,8 +1,8 @@
 // Writes the change notes, in Markdown.
-import ./changes { Change, Quantity }
+import ./changes { Change, LengthChange, Quantity }
 import ./shifts { Comparison, RowShifts, Shift, Sweep }
 
-fn pixels_changed(change: Change) -> Text {
+fn pixels_changed(change: LengthChange) -> Text {
   before = match change.before {
     :reported(length) => length.to_fixed(2)
     :summed(length) => length.text()
@@ -12,8 +12,6 @@ fn pixels_changed(change: Change) -> Text {
 }
 
 table what_happens(quantity: Quantity, is_increase: Bool) -> Str {
-  :hidden(_)   | _     => "is hidden"
-  :line(_)     | _     => "wraps to a later line"
   :width(_)    | true  => "is wider"
   :width(_)    | false => "is narrower"
   :x(_)        | true  => "moves right"
@@ -26,42 +24,48 @@ table what_happens(quantity: Quantity, is_increase: Bool) -> Str {
   :overflow    | false => "overflows less"
 }
 
-fn shift_note(row: RowShifts, shift: Shift) -> Text {
-  change = shift.largest
-  subject = match change.quantity {
-    :hidden(child) | :line(child) | :width(child) | :x(child) | :screen_x(child) =>
-      "`{row.nested.child_names[child]}`"
+fn child_name(row: RowShifts, child: Size) -> Text { "`{row.nested.child_names[child]}`" }
+
+fn subject(row: RowShifts, quantity: Quantity) -> Text {
+  match quantity {
+    :width(child) | :x(child) | :screen_x(child) => child_name(row, child)
     :spare | :overflow => "The row"
   }
+}
 
-  note =
-    "- {subject} {what_happens(change.quantity, change.is_increase())} at {shift.screen_widths}"
-  if change.quantity is :hidden(_) { return "{note}." }
-
-  amount = if change.quantity is :line(_) {
-    "line {change.after + 1}"
-  } else {
-    pixels_changed(change)
+fn shift_note(row: RowShifts, shift: Shift) -> Text {
+  Shift { screen_widths, largest, largest_at } = shift
+  match largest {
+    :hidden(child) => "- {child_name(row, child)} is hidden at {screen_widths}."
+    :wrapped(child, line) => {
+      most = "most at {largest_at}: line {line + 1}"
+      "- {child_name(row, child)} wraps to a later line at {screen_widths} ({most})."
+    }
+    :length(change) => {
+      happens = what_happens(change.quantity, change.is_increase())
+      most = "most at {largest_at}: {pixels_changed(change)}"
+      "- {subject(row, change.quantity)} {happens} at {screen_widths} ({most})."
+    }
   }
-
-  "{note} (most at {shift.largest_at}: {amount})."
 }
 
 // Notes go child by child, and end with those on the row itself.
-fn reading_order(quantity: Quantity) -> (Int, Int) {
-  match quantity {
+fn reading_order(change: Change) -> (Int, Int) {
+  match change {
     :hidden(child) => (child, 0)
-    :line(child) => (child, 1)
-    :width(child) => (child, 2)
-    :x(child) => (child, 3)
-    :screen_x(child) => (child, 4)
-    :spare => (Int.max_value(), 0)
-    :overflow => (Int.max_value(), 1)
+    :wrapped(child, _) => (child, 1)
+    :length(length) => match length.quantity {
+      :width(child) => (child, 2)
+      :x(child) => (child, 3)
+      :screen_x(child) => (child, 4)
+      :spare => (Int.max_value(), 0)
+      :overflow => (Int.max_value(), 1)
+    }
   }
 }
 
 fn row_notes(row: RowShifts) -> Text {
-  ordered = row.shifts.sorted_by(shift => reading_order(shift.largest.quantity))
+  ordered = row.shifts.sorted_by(shift => reading_order(shift.largest))
   notes = ordered.map(shift => shift_note(row, shift)).join("\n")
   "### In `{row.nested.path}`\n\n{notes}"
 }

@@ -44,25 +44,31 @@ spec fn are_about_own(found: [Change], before: OldRow, after: MeasuredRow) -> Bo
 }
 
 spec fn child_of(change: Change) -> Size? {
-  match change.quantity {
-    :hidden(child) | :line(child) | :width(child) | :x(child) | :screen_x(child) => child
-    :spare | :overflow => none
+  match change {
+    :hidden(child) | :wrapped(child, _) => child
+    :length(length) => match length.quantity {
+      :width(child) | :x(child) | :screen_x(child) => child
+      :spare | :overflow => none
+    }
   }
 }
 
 spec fn is_about(change: Change, box: OldBox, entry: Place?) -> Bool {
-  place = entry else return change.quantity is :hidden(_)
-  match change.quantity {
-    :line(_) => change.after == place.line
-    :width(_) => identical(change.before, :reported(box.width)) and change.after == place.width
-    :x(_) => identical(change.before, :reported(box.x)) and change.after == place.x
-    :screen_x(_) => true  // Its positions have a claim of their own.
-    :hidden(_) | :spare | :overflow => false
+  place = entry else return change is :hidden(_)
+  match change {
+    :hidden(_) => false
+    :wrapped(_, line) => line == place.line
+    :length(LengthChange { quantity, before, after }) => match quantity {
+      :width(_) => identical(before, :reported(box.width)) and after == place.width
+      :x(_) => identical(before, :reported(box.x)) and after == place.x
+      :screen_x(_) => true  // Its positions have a claim of their own.
+      :spare | :overflow => false
+    }
   }
 }
 
 spec fn hides(found: [Change], child: Int) -> Bool {
-  any change in found { change.quantity is :hidden(noted) and noted == child }
+  any change in found { change is :hidden(noted) and noted == child }
 }
 
 // A child's own `x` plus that of every child that holds it, in hundredths of a pixel.
@@ -98,12 +104,15 @@ spec fn Snapshot.is_inside(self, row: Int, outer: Parent) -> Bool {
 
 spec fn moves_in_row(found: [Change], child: Int) -> Bool {
   any change in found {
-    change.quantity is :line(moved) | :x(moved) and moved == child
+    change is :wrapped(moved, _) | :length(LengthChange { quantity: :x(moved), .. })
+      and moved == child
   }
 }
 
 spec fn moves_on_screen(found: [Change], child: Int) -> Bool {
-  any change in found { change.quantity is :screen_x(moved) and moved == child }
+  any change in found {
+    change is :length(LengthChange { quantity: :screen_x(moved), .. }) and moved == child
+  }
 }
 
 spec fn has_move(found: [Change], child: Int) -> Bool {
@@ -131,11 +140,11 @@ spec fn Snapshot.repeats_no_move(self, found: [List<Change>]) -> Bool {
 
 spec fn Snapshot.has_screen_positions(self, row: Int, found: [Change], tolerance: Int) -> Bool {
   every change in found {
-    if change.quantity is :screen_x(child) {
-      change.before is :summed(before)
+    if change is :length(length) and length.quantity is :screen_x(child) {
+      length.before is :summed(before)
         and before.units == @old_screen_x(row, child)
-        and change.after == @new_screen_x(row, child)
-        and (100 * change.after - before.units).abs() > 100 * tolerance
+        and length.after == @new_screen_x(row, child)
+        and (100 * length.after - before.units).abs() > 100 * tolerance
     }
   }
 }
@@ -145,7 +154,7 @@ spec fn hundredths(length: F64) -> Int { Hundredths.from_float(length, :half_eve
 
 spec fn is_unnoted(entry: ScreenPlace?) -> Bool { entry is some(place) and not place.is_noted }
 
-spec fn is_screen_shift(change: Change, entry: ScreenPlace?, tolerance: Int) -> Bool {
+spec fn is_screen_shift(change: LengthChange, entry: ScreenPlace?, tolerance: Int) -> Bool {
   on_screen = entry else return false
   change.before == :summed(on_screen.before)
     and change.after == on_screen.after
@@ -154,8 +163,8 @@ spec fn is_screen_shift(change: Change, entry: ScreenPlace?, tolerance: Int) -> 
 
 spec fn are_screen_shifts(found: [Change], places: [ScreenPlace?], tolerance: Int) -> Bool {
   every change in found {
-    if change.quantity is :screen_x(child) {
-      child < places.size and is_screen_shift(change, places[child], tolerance)
+    if change is :length(length) and length.quantity is :screen_x(child) {
+      child < places.size and is_screen_shift(length, places[child], tolerance)
     }
   }
 }

@@ -5,15 +5,12 @@ import ./layouts { MeasuredRow, NestedRow, Parent, Place }
 import ./legacy { OldBox, OldRow }
 import ./units { Pixels }
 
-// Something that's measured in a row. A child is given by its position there.
-pub type Quantity =
-  | hidden(child: Size)
-  | line(child: Size)
-  | width(child: Size)
-  | x(child: Size)
-  | screen_x(child: Size)
-  | spare
-  | overflow
+// How a row differs from the old module's. A child is given by its position there. Being hidden and
+// wrapping are always shifts, so only a length is tested against the tolerance.
+pub type Change = hidden(child: Size) | wrapped(child: Size, line: Size) | length(LengthChange)
+
+// A length that's measured in a row.
+pub type Quantity = width(child: Size) | x(child: Size) | screen_x(child: Size) | spare | overflow
 
 // The old module rounds its lengths to two places.
 pub type Hundredths = Decimal(2)
@@ -21,21 +18,20 @@ pub type Hundredths = Decimal(2)
 // A position on the screen is a sum, which floats could take just past the tolerance.
 pub type OldLength = reported(F64) | summed(Hundredths)
 
-pub data Change { quantity: Quantity, before: OldLength, after: Int }
+pub data LengthChange { quantity: Quantity, before: OldLength, after: Int }
 
-fn Change.difference(self) -> F64 {
+fn LengthChange.difference(self) -> F64 {
   match @before {
     :reported(length) => F64(@after) - length
     :summed(length) => F64(Hundredths(@after) - length)
   }
 }
 
-pub fn Change.is_increase(self) -> Bool { @difference() > 0.0 }
-pub fn Change.size(self) -> F64 { @difference().abs() }
+pub fn LengthChange.is_increase(self) -> Bool { @difference() > 0.0 }
+pub fn LengthChange.size(self) -> F64 { @difference().abs() }
 
-// Wrapping is a shift whatever the tolerance.
-fn Change.is_shift(self, tolerance: Pixels) -> Bool {
-  @quantity is :line(_) or match @before {
+fn LengthChange.is_shift(self, tolerance: Pixels) -> Bool {
+  match @before {
     :reported(_) => @size() > F64(tolerance)
     :summed(length) => (Hundredths(@after) - length).abs() > Hundredths(tolerance)
   }
@@ -58,48 +54,40 @@ fn compare_child(
 ) -> ComparedChild {
   claim is_compared(child, box, place, holder, tolerance, result.shifts, result.on_screen)
   claim every change in result.shifts {
-    (if change.quantity is :line(c) | :x(c) | :screen_x(c) { c == child })
-      and if change.quantity is :screen_x(_) {
-        is_screen_shift(change, result.on_screen, tolerance)
-      }
+    if change is :length(length) and length.quantity is :screen_x(_) {
+      is_screen_shift(length, result.on_screen, tolerance)
+    }
   }
 
   claim every change in result.shifts { child_of(change) == child and is_about(change, box, place) }
 
-  width = Change { quantity: :width(child), before: :reported(box.width), after: place.width }
-  in_row = if place.line == 0 {
-    Change { quantity: :x(child), before: :reported(box.x), after: place.x }
-  } else {
-    Change { quantity: :line(child), before: :reported(0.0), after: place.line }
-  }
-
   old_x = Hundredths.from_float(box.x, :half_even) else panic("a row's total is far inside an Int")
   (before, after) = (holder.before + old_x, holder.after + place.x)
-  on_screen = Change { quantity: :screen_x(child), before: :summed(before), after }
+  width = LengthChange { quantity: :width(child), before: :reported(box.width), after: place.width }
+  in_row = LengthChange { quantity: :x(child), before: :reported(box.x), after: place.x }
+  on_screen = LengthChange { quantity: :screen_x(child), before: :summed(before), after }
 
   var shifts = List<Change>(), is_noted = holder.is_noted
-  if width.is_shift(tolerance) { shifts.push(width) }
-  if in_row.is_shift(tolerance) {
-    shifts.push(in_row)
+  if width.is_shift(tolerance) { shifts.push(:length(width)) }
+  if place.line > 0 {
+    shifts.push(:wrapped(child, place.line))
+    is_noted = true
+  } else if in_row.is_shift(tolerance) {
+    shifts.push(:length(in_row))
     is_noted = true
   }
 
   // What moves as a whole is noted once.
   if not is_noted and on_screen.is_shift(tolerance) {
-    shifts.push(on_screen)
+    shifts.push(:length(on_screen))
     is_noted = true
   }
 
   ComparedChild { shifts, on_screen: ScreenPlace { before, after, is_noted } }
 }
 
-// Being hidden is a shift whatever the tolerance.
-fn hiding(child: Size) -> Change {
-  Change { quantity: :hidden(child), before: :reported(0.0), after: 1 }
-}
-
 // Pairs a row's old spare room and overflow with the new ones.
-fn room_changes(before: OldRow, after: MeasuredRow) -> [Change; 2] {
+fn room_changes(before: OldRow, after: MeasuredRow) -> [LengthChange; 2] {
   var spare = 0, overflow = 0
   for line in after.lines {
     (spare, overflow) = (max(spare, line.spare), max(overflow, line.overflow))
@@ -107,8 +95,8 @@ fn room_changes(before: OldRow, after: MeasuredRow) -> [Change; 2] {
 
   (old_spare, old_overflow) = (positive_part(before.left_over), positive_part(-before.left_over))
   [
-    Change { quantity: :spare, before: :reported(old_spare), after: spare },
-    Change { quantity: :overflow, before: :reported(old_overflow), after: overflow },
+    LengthChange { quantity: :spare, before: :reported(old_spare), after: spare },
+    LengthChange { quantity: :overflow, before: :reported(old_overflow), after: overflow },
   ]
 }
 
@@ -154,7 +142,7 @@ fn compare_row(
     }
 
     invariant every change in shifts {
-      if change.quantity is :line(c) | :x(c) | :screen_x(c) { c < child }
+      if child_of(change) is some(c) { c < child }
     }
 
     invariant are_screen_shifts(shifts, on_screen, tolerance)
@@ -165,12 +153,15 @@ fn compare_row(
       shifts.extend(compared.shifts)
       on_screen.push(compared.on_screen)
     } else {
-      shifts.push(hiding(child))
+      shifts.push(:hidden(child))
       on_screen.push(none)
     }
   }
 
-  shifts.append(room_changes(before, after).filter(change => change.is_shift(tolerance)))
+  for change in room_changes(before, after) {
+    if change.is_shift(tolerance) { shifts.push(:length(change)) }
+  }
+
   ComparedRow { shifts, on_screen }
 }
 

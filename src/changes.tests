@@ -27,8 +27,11 @@ fn at(x: Int) -> Place { Place { line: 0, x, width: 0 } }
 // As floats, the first three add up to just under 100.
 test "old positions are added in exact hundredths" {
   expect shifts_in_chain([(50.01, at(51)), (20.22, at(21)), (29.77, at(30))], 2) == [[], [], []]
-  expect shifts_in_chain([(50.01, at(51)), (20.22, at(21)), (29.76, at(30))], 2)
-    == [[], [], [Change { quantity: :screen_x(0), before: :summed(99.99), after: 102 }]]
+  expect shifts_in_chain([(50.01, at(51)), (20.22, at(21)), (29.76, at(30))], 2) == [
+    [],
+    [],
+    [:length(LengthChange { quantity: :screen_x(0), before: :summed(99.99), after: 102 })],
+  ]
 }
 
 test "nothing inside a child that wraps or moves is noted as moving on the screen" {

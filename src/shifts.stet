@@ -5,12 +5,29 @@ import ./legacy { OldKit }
 import ./units { Pixels }
 import ./width_sets { WidthSet }
 
-// One quantity's changes in one direction, over all the screen widths that were compared.
+// The changes in a row that have the same topic make one note.
+type Topic = hidden(child: Size) | wrapped(child: Size) | length(Quantity, is_increase: Bool)
+
+fn topic(change: Change) -> Topic {
+  match change {
+    :hidden(child) => :hidden(child)
+    :wrapped(child, _) => :wrapped(child)
+    :length(length) => :length(length.quantity, length.is_increase())
+  }
+}
+
+// One topic's changes, over all the screen widths that were compared.
 pub data Shift { screen_widths: WidthSet, largest: Change, largest_at: Pixels }
 
 fn Shift.add(edit self, change: Change, screen_width: Pixels) {
   @screen_widths.add(screen_width)
-  if change.size() > @largest.size() { (@largest, @largest_at) = (change, screen_width) }
+  is_larger = match change {
+    :hidden(_) => false
+    :wrapped(_, line) => @largest is :wrapped(_, latest) and line > latest
+    :length(length) => @largest is :length(most) and length.size() > most.size()
+  }
+
+  if is_larger { (@largest, @largest_at) = (change, screen_width) }
 }
 
 pub data RowShifts { nested: NestedRow, shifts: List<Shift> }
@@ -49,7 +66,7 @@ pub fn compare(layout: Layout, old_kit: OldKit, sweep: Sweep) -> Comparison {
   }
 
   var screen_widths = WidthSet()
-  var by_row = layout.rows.map(_ => Map<(Quantity, Bool), Shift>())
+  var by_row = layout.rows.map(_ => Map<Topic, Shift>())
   paths = layout.rows.map(nested => nested.path)
 
   for screen_width in sweep.from..=sweep.to {
@@ -62,8 +79,7 @@ pub fn compare(layout: Layout, old_kit: OldKit, sweep: Sweep) -> Comparison {
     for index, row in found {
       for change in row {
         first = Shift { screen_widths: WidthSet(), largest: change, largest_at: screen_width }
-        by_row[index].get_or_insert((change.quantity, change.is_increase()), first)
-          .add(change, screen_width)
+        by_row[index].get_or_insert(topic(change), first).add(change, screen_width)
       }
     }
   }

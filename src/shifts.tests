@@ -1,3 +1,4 @@
+import ./changes { LengthChange }
 import ./kits
 import ./layouts { MeasuredRow }
 
@@ -17,8 +18,8 @@ test "a shift begins where the old gap is more than the tolerance" {
 
   shifts = compared(children, 0, 200, 1).rows[0].shifts
   expect shifts.map(shift => (shift.largest_at, shift.largest)) == [
-    (200, Change { quantity: :width(1), before: :reported(100.0), after: 150 }),
-    (200, Change { quantity: :spare, before: :reported(50.0), after: 0 }),
+    (200, :length(LengthChange { quantity: :width(1), before: :reported(100.0), after: 150 })),
+    (200, :length(LengthChange { quantity: :spare, before: :reported(50.0), after: 0 })),
   ]
 }
 
