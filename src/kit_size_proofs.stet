@@ -1,6 +1,10 @@
 // What a kit's number of children means, and the lemmas for `KitJson.check_size`.
 part of kits
 
+// The fewest children that a kit may be refused for. It isn't worked out from `max_children`, so
+// that the claims would catch a limit that's too low.
+const too_many = 100_001
+
 // The children directly inside a child.
 spec fn KitJson.inside(self, child: ChildJson) -> [ChildJson] {
   if child.component is some(name) { return @children_of(name) }
@@ -54,52 +58,57 @@ proof fn deeper_is_no_fewer(kit: KitJson, children: [ChildJson], levels: Int, mo
 }
 
 // One more child adds itself and what's inside it, to the children so far and so to the whole row.
-proof fn add_child(kit: KitJson, children: [ChildJson], at: Int, count: Int, inside: Int) {
+// That's claimed for every number inside, since counting them may fail before it has one.
+proof fn add_child(kit: KitJson, children: [ChildJson], at: Int, count: Int) {
   require 0 <= at < children.size
   require kit.reaches(children[..at], count)
-  claim if kit.reaches(kit.inside(children[at]), inside) {
-    kit.reaches(children[..at + 1], count + 1 + inside)
-      and kit.reaches(children, count + 1 + inside)
-  }
-
-  prove every a: Depth {
-    every b: Depth {
-      if kit.count_within(children[..at], a.levels) >= count
-          and kit.count_within(kit.inside(children[at]), b.levels) >= inside {
-        kit.reaches(children[..at + 1], count + 1 + inside)
-          and kit.reaches(children, count + 1 + inside)
-      }
+  claim every inside: Int {
+    if kit.reaches(kit.inside(children[at]), inside) {
+      kit.reaches(children[..at + 1], count + 1 + inside)
+        and kit.reaches(children, count + 1 + inside)
     }
   } by {
-    spec levels = max(max(a.levels, b.levels), 0) + 1
-    deeper_is_no_fewer(kit, children[..at], a.levels, levels)
-    deeper_is_no_fewer(kit, kit.inside(children[at]), b.levels, levels - 1)
+    prove every a: Depth {
+      every b: Depth {
+        if kit.count_within(children[..at], a.levels) >= count
+            and kit.count_within(kit.inside(children[at]), b.levels) >= inside {
+          kit.reaches(children[..at + 1], count + 1 + inside)
+            and kit.reaches(children, count + 1 + inside)
+        }
+      }
+    } by {
+      spec levels = max(max(a.levels, b.levels), 0) + 1
+      deeper_is_no_fewer(kit, children[..at], a.levels, levels)
+      deeper_is_no_fewer(kit, kit.inside(children[at]), b.levels, levels - 1)
+    }
   }
 }
 
 // The same for one more of a kit's components and layouts.
-proof fn add_row(kit: KitJson, rows: [RowJson], at: Int, total: Int, count: Int) {
+proof fn add_row(kit: KitJson, rows: [RowJson], at: Int, total: Int) {
   require 0 <= at < rows.size
   require kit.has_at_least(rows[..at], total)
-  claim if kit.reaches(rows[at].children, count) {
-    kit.has_at_least(rows[..at + 1], total + count) and kit.has_at_least(rows, total + count)
-  }
-
-  prove every a: Depth {
-    every b: Depth {
-      if rows[..at].sum(row => kit.count_within(row.children, a.levels)) >= total
-          and kit.count_within(rows[at].children, b.levels) >= count {
-        kit.has_at_least(rows[..at + 1], total + count) and kit.has_at_least(rows, total + count)
-      }
+  claim every count: Int {
+    if kit.reaches(rows[at].children, count) {
+      kit.has_at_least(rows[..at + 1], total + count) and kit.has_at_least(rows, total + count)
     }
   } by {
-    spec levels = max(a.levels, b.levels)
-    prove every row in rows[..at] {
-      kit.count_within(row.children, a.levels) <= kit.count_within(row.children, levels)
+    prove every a: Depth {
+      every b: Depth {
+        if rows[..at].sum(row => kit.count_within(row.children, a.levels)) >= total
+            and kit.count_within(rows[at].children, b.levels) >= count {
+          kit.has_at_least(rows[..at + 1], total + count) and kit.has_at_least(rows, total + count)
+        }
+      }
     } by {
-      deeper_is_no_fewer(kit, row.children, a.levels, levels)
-    }
+      spec levels = max(a.levels, b.levels)
+      prove every row in rows[..at] {
+        kit.count_within(row.children, a.levels) <= kit.count_within(row.children, levels)
+      } by {
+        deeper_is_no_fewer(kit, row.children, a.levels, levels)
+      }
 
-    deeper_is_no_fewer(kit, rows[at].children, b.levels, levels)
+      deeper_is_no_fewer(kit, rows[at].children, b.levels, levels)
+    }
   }
 }

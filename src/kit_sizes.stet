@@ -12,26 +12,24 @@ data TooManyChildren {}
 fn KitJson.check_size(self) {
   // A kit is refused for its size only if it has more than 100,000 children.
   spec rows = @components.values() + @layouts.values()
-  claim if fails TooManyChildren { @has_at_least(rows, 100_001) }
+  claim if fails TooManyChildren { @has_at_least(rows, too_many) }
 
   var total: ChildCount = 0, counted = Map<Text, ChildCount>()
-  for at, name in @components.keys() {
+  for at, name in @components.keys() + @layouts.keys() {
     invariant @never_overcounts(counted) and @has_at_least(rows[..at], total)
 
-    proof add_row(self, rows, at, total, 100_001)
+    proof add_row(self, rows, at, total)
 
-    count = @count_component(name, edit counted) catch TooDeep(_) { fail too_deep(name) }
-    proof add_row(self, rows, at, total, count)
-    total = ChildCount.of(total + count) else fail TooManyChildren {}
-  }
+    // A component goes through `counted`, since an earlier one may have used it.
+    is_component = at < @components.size
+    count = (if is_component {
+      @count_component(name, edit counted)
+    } else {
+      @count_row(@layouts[name], edit counted)
+    }) catch TooDeep(_) {
+      fail too_deep(name)
+    }
 
-  for at, name in @layouts.keys() {
-    invariant @never_overcounts(counted) and @has_at_least(rows[..@components.size + at], total)
-
-    proof add_row(self, rows, @components.size + at, total, 100_001)
-
-    count = @count_row(@layouts[name], edit counted) catch TooDeep(_) { fail too_deep(name) }
-    proof add_row(self, rows, @components.size + at, total, count)
     total = ChildCount.of(total + count) else fail TooManyChildren {}
   }
 }
@@ -44,7 +42,7 @@ fn KitJson.count_component(self, name: Str, edit counted: Map<Text, ChildCount>)
     @reaches(@children_of(name), result) and @never_overcounts(counted)
   }
 
-  claim if fails TooManyChildren { @reaches(@children_of(name), 100_001) }
+  claim if fails TooManyChildren { @reaches(@children_of(name), too_many) }
 
   if counted.get(name) is some(known) { return known }
   component = @components.get(name) else return 0
@@ -61,11 +59,11 @@ fn KitJson.count_row(self, row: RowJson, edit counted: Map<Text, ChildCount>) ->
     @reaches(row.children, result) and @never_overcounts(counted)
   }
 
-  claim if fails TooManyChildren { @reaches(row.children, 100_001) }
+  claim if fails TooManyChildren { @reaches(row.children, too_many) }
 
   var count: ChildCount = 0
   for at, child in row.children {
-    proof add_child(self, row.children, at, count, 100_001)
+    proof add_child(self, row.children, at, count)
 
     inside: ChildCount = if child.component is some(name) {
       @count_component(name, edit counted)
@@ -75,7 +73,6 @@ fn KitJson.count_row(self, row: RowJson, edit counted: Map<Text, ChildCount>) ->
       0
     }
 
-    proof add_child(self, row.children, at, count, inside)
     count = ChildCount.of(count + 1 + inside) else fail TooManyChildren {}
   }
 
