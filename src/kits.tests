@@ -1,3 +1,4 @@
+import ./kit_texts { holding, kit_of, named, row_of, using }
 import ./sizings { Sizing }
 
 test "uses, inner rows, spacing and defaults are resolved" {
@@ -182,11 +183,8 @@ test "names have to make paths that can be told apart" {
 }
 
 test "a long chain of uses is refused" {
-  components = List.filled_by(
-    1200,
-    index => "\"{index}\": \{\"children\": [\{\"name\": \"a\", \"use\": \"{index + 1}\"}]}",
-  )
-  expect refusal(`{"components": {` + components.join(", ") + `, "1200": {"children": []}}}`)
+  components = List.filled_by(1200, index => named("{index}", row_of([using("{index + 1}")])))
+  expect refusal(kit_of(components + [named("1200", row_of([]))]))
     == "0: its rows are nested more than 1000 deep"
 }
 
@@ -248,18 +246,10 @@ fn Family.count(self, index: Int) -> Int {
   count
 }
 
-// A row with a child for each of these lists of further fields.
-fn row_of(fields: [Text]) -> Text {
-  children = List.filled_by(fields.size, index => "\{\"name\": \"{index}\"{fields[index]}}")
-  "\{\"children\": [{children.join(", ")}]}"
-}
-
-fn use_of(name: Str) -> Text { ", \"use\": \"{name}\"" }
-
 fn Family.row(self, index: Int) -> Text {
   row_of(@components[index].filter_map(slot => slot).map(branch => {
-    var fields: Text = if @used(index, branch) is some(used) { use_of("{used}") } else { "" }
-    for _ in 0..branch.written { fields = ", \"row\": {row_of([fields])}" }
+    var fields: Text = if @used(index, branch) is some(used) { using("{used}") } else { "" }
+    for _ in 0..branch.written { fields = holding(row_of([fields])) }
     fields
   }))
 }
@@ -270,17 +260,16 @@ test "a kit is refused exactly if it has more than 100,000 children, however use
   is_innermost_first: Bool,
 ) {
   set_time_limit(120s)
-  var components = List.filled_by(4, index => "\"{index}\": {family.row(index)}")
+  var components = List.filled_by(4, index => named("{index}", family.row(index)))
   var layouts: List<Text> = if is_first_a_layout { [components.remove(0)] } else { [] }
-  components.push("\"filler\": {row_of(List.filled(299, ""))}")
+  components.push(named("filler", row_of(List.filled(299, ""))))
   if is_innermost_first { components.reverse() }
 
   for total in [100_000, 100_001] {
     missing = total - 299 - List.filled_by(4, index => family.count(index)).sum()
     rest =
-      row_of(List.filled(missing / 300, use_of("filler")) + List.filled(missing % 300, Text("")))
-    all_layouts = (layouts + ["\"rest\": {rest}"]).join(", ")
-    expect refusal("\{\"components\": \{{components.join(", ")}}, \"layouts\": \{{all_layouts}}}")
+      row_of(List.filled(missing / 300, using("filler")) + List.filled(missing % 300, Text("")))
+    expect refusal(kit_of(components, layouts + [named("rest", rest)]))
       == if total == 100_000 { "accepted" } else { "the kit has more than 100000 children" }
   }
 }
@@ -289,24 +278,24 @@ test "a kit is refused exactly if it has more than 100,000 children, however use
 fn doubling_kit(count: Int, last: [Text]) -> Text {
   components = List.filled_by(count, index => {
     row = if index + 1 < count {
-      row_of(List.filled(2, use_of("{index + 2}")))
+      row_of(List.filled(2, using("{index + 2}")))
     } else {
       row_of(last)
     }
 
-    "\"{index + 1}\": {row}"
+    named("{index + 1}", row)
   })
 
-  "\{\"components\": \{{components.join(", ")}}}"
+  kit_of(components)
 }
 
 test "a small file with a vast count is refused, even with another fault at the bottom" {
-  last: Text = each("", use_of("absent"), use_of("1"))
+  last: Text = each("", using("absent"), using("1"))
   expect refusal(doubling_kit(each(20, 70, 1000), ["", last]))
     == "the kit has more than 100000 children"
 }
 
 test "a small kit whose uses go round in a circle is refused for that, and not for its size" {
-  expect refusal(doubling_kit(3, List.filled(200, use_of("1"))))
-    == "1/0/0/0: 1 is used inside itself"
+  expect refusal(doubling_kit(3, List.filled(200, using("1"))))
+    == "1/c0/c0/c0: 1 is used inside itself"
 }

@@ -1,5 +1,6 @@
 import server/scenarios { CommandResult, run_command, write_file }
 import ./drawn_kits { DrawnKit, ExpectedRow, printed_names }
+import ./kit_texts { holding, kit_of, named, page_of, row_of, using }
 import ./model_notes { expected_notes }
 
 const example_kit: Str = embed "../example/kit.json"
@@ -426,25 +427,17 @@ test "rounding in a nested layout with no limits isn't a shift by default" with 
 
 type Grow = Int where 1 <= it <= 9
 
-// A row whose children have only these weights, and then these further fields.
-fn stretchy_row(weights: [Grow?], fields: Str) -> Text {
-  var children = List<Text>()
-  for index, weight in weights {
-    if weight is some(grow) {
-      children.push("\{\"name\": \"{index}\", \"grow\": {grow}{fields}}")
-    }
-  }
-
-  "\{\"children\": [{children.join(", ")}]}"
+fn grow_fields(weights: [Grow?]) -> List<Text> {
+  weights.filter_map(weight => named("grow", "{try weight}"))
 }
 
 test "by default, rounding alone never shifts a layout that's two rows deep" (
   outer: [Grow?; 5],
   inner: [Grow?; 5],
 ) with scenarios {
-  page = stretchy_row(outer, ", \"row\": {stretchy_row(inner, "")}")
+  inside = holding(row_of(grow_fields(inner)))
   with_tool(() => {
-    write_file("kit", `{"layouts": {"page": ` + page + "}}")
+    write_file("kit", page_of(row_of(grow_fields(outer).map(grow => "{grow}, {inside}"))))
     expect run_command("compare kit --to 420").stdout.lines()[4] == "- Layout `page` doesn't shift."
   })
 }
@@ -472,42 +465,33 @@ test "a bad command line or kit exits with 2" with scenarios {
 
 test "compare exits with 2, and prints no notes, if the old module fails" with scenarios {
   // Uses join shallow components into 1,000 levels, which is too deep for Python's recursion.
-  var components: List<Text> = [`"27": {"children": []}`]
+  var components: List<Text> = [named("27", row_of([]))]
   for index in 0..27 {
-    opening = `{"children": [{"name": "a", "row": `.repeat(36)
-    innermost = `{"children": [{"name": "a", "use": ` + "\"{index + 1}\"}]}"
-    components.push("\"{index}\": {opening}{innermost}{"}]}".repeat(36)}")
+    var row = row_of([using("{index + 1}")])
+    for _ in 0..36 { row = row_of([holding(row)]) }
+    components.push(named("{index}", row))
   }
 
   with_tool(() => {
-    write_file("deep", `{"components": {` + components.join(", ") + "}}")
+    write_file("deep", kit_of(components))
     result = run_command("compare deep --from 9 --to 9")
     expect (result.exit_code, result.stdout) == (2, "")
     expect result.stderr.starts_with("widths: the old module failed: RecursionError")
   })
 }
 
-// A row with a child for each of `used`, and then `plain` more that hold nothing.
-fn row_using(used: [Str], plain: Int = 0) -> Text {
-  children = List.filled_by(used.size + plain, index => {
-    field: Text = if used.get(index) is some(name) { ", \"use\": \"{name}\"" } else { "" }
-    "\{\"name\": \"n{index}\"{field}}"
-  })
-
-  "\{\"children\": [{children.join(", ")}]}"
-}
-
 // The components have 9, 100, 909 and 9,100 children, and the layouts 81,909 and 7,966 + `plain`.
 fn large_kit(plain: Int) -> Text {
   components: List<Text> = [
-    `"a": ` + row_using([], 9),
-    `"b": ` + row_using(["a"; 10]),
-    `"c": ` + row_using(["b"; 9]),
-    `"d": ` + row_using(["c"; 10]),
+    named("a", row_of(List<Text>.filled(9, ""))),
+    named("b", row_of(List.filled(10, using("a")))),
+    named("c", row_of(List.filled(9, using("b")))),
+    named("d", row_of(List.filled(10, using("c")))),
   ]
-  rest = row_using(List.filled(8, "c") + List.filled(6, "b") + List.filled(8, "a"), plain)
-  layouts = `"big": ` + row_using(["d"; 9]) + `, "rest": ` + rest
-  "\{\"components\": \{{components.join(", ")}}, \"layouts\": \{{layouts}}}"
+  big = row_of(List.filled(9, using("d")))
+  uses = List.filled(8, using("c")) + List.filled(6, using("b")) + List.filled(8, using("a"))
+  rest = row_of(uses + List<Text>.filled(plain, ""))
+  kit_of(components, [named("big", big), named("rest", rest)])
 }
 
 const too_large = CommandResult {
@@ -1071,12 +1055,8 @@ test "both commands refuse odd_pixels for another row's child, or in a breakpoin
 
 // A layout whose children come in runs, each with a count and the fields that they share.
 fn kit_of_runs(runs: [(Int, Str)], gap: Pixels = 0) -> Text {
-  var children = List<Text>()
-  for (count, fields) in runs {
-    for _ in 0..count { children.push("\{\"name\": \"c{children.size}\", {fields}}") }
-  }
-
-  "\{\"layouts\": \{\"page\": \{\"gap\": \"{gap}px\", \"children\": [{children.join(", ")}]}}}"
+  children = runs.flat_map(((count, fields)) => List<Text>.filled(count, fields))
+  page_of(row_of(children, "\"gap\": \"{gap}px\""))
 }
 
 // The widths that `measure` prints for each line, followed by any spare room.

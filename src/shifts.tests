@@ -1,18 +1,17 @@
 import ./changes { LengthChange }
+import ./kit_texts { page_of, row_of }
 import ./kits
 import ./layouts { MeasuredRow }
 
-fn kit_with(children: Str) -> kits.Kit {
-  kits.parse(`{"components": {"bar": {"children": [` + children + "]}}}")
-}
+fn kit_with(children: [Text]) -> kits.Kit { kits.parse(page_of(row_of(children))) }
 
-fn compared(children: Str, from: Pixels, to: Pixels, tolerance: Pixels) -> Comparison {
+fn compared(children: [Text], from: Pixels, to: Pixels, tolerance: Pixels) -> Comparison {
   kit = kit_with(children)
   compare(kit.layouts[0], kit.old_kit, Sweep { from, to, tolerance })
 }
 
 test "a shift begins where the old gap is more than the tolerance" {
-  children = `{"name": "a", "max": 50}, {"name": "b"}`
+  children: List<Text> = [`"max": 50`, ""]
   expect "{compared(children, 0, 200, 1).screen_widths}" == "103–200"
   expect "{compared(children, 0, 200, 10).screen_widths}" == "121–200"
 
@@ -24,13 +23,13 @@ test "a shift begins where the old gap is more than the tolerance" {
 }
 
 test "rounding is a shift only with no tolerance" {
-  children = `{"name": "a"}, {"name": "b"}`
+  children: List<Text> = ["", ""]
   expect compared(children, 0, 50, 1).rows.is_empty()
   expect "{compared(children, 0, 5, 0).screen_widths}" == "1, 3, 5"
 }
 
 test "wrapping is a shift with any tolerance" {
-  children = `{"name": "a", "min": 30}, {"name": "b", "min": 20}`
+  children: List<Text> = [`"min": 30`, `"min": 20`]
   expect "{compared(children, 10, 90, 1000).screen_widths}" == "10–49"
 }
 
@@ -50,7 +49,7 @@ fn x_of(row: MeasuredRow, child: Int) -> Int {
 
 // The model looks at one screen width, with none of the bookkeeping.
 fn differs(kit: kits.Kit, screen_width: Pixels, tolerance: Pixels) -> Bool {
-  before = kit.old_kit.measure("bar", screen_width)
+  before = kit.old_kit.measure("page", screen_width)
   measured = kit.layouts[0].measure(screen_width).map(row => row else panic("nothing is hidden"))
   var pairs = List<(F64, Int)>()
   for index, after in measured {
@@ -75,12 +74,7 @@ test "a screen width is listed exactly if something differs there" (
   kinds: [Kind?; 5],
   tolerance: SmallTolerance,
 ) {
-  var children = List<Text>()
-  for index, kind in kinds {
-    if kind is some(chosen) { children.push("\{\"name\": \"{index}\", {chosen.fields}}") }
-  }
-
-  kit = kit_with(children.join(", "))
+  kit = kit_with(kinds.filter_map(kind => Text(try kind?.fields)))
   found = compare(kit.layouts[0], kit.old_kit, Sweep { from: 5, to: 60, tolerance })
   shifts = found.rows.flat_map(row => row.shifts)
   for screen_width in 0..=65 {
