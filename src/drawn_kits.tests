@@ -1,7 +1,7 @@
 // Small kits for tests to generate, with their JSON and what README.md says that it means. Nothing
 // here calls the code that reads kits or follows their nesting.
 import ./rows { Row }
-import ./sizings { Sizing }
+import ./sizings { Sizing, stacked }
 import ./units { Pixels }
 
 type Length = Int where 0 <= it <= 25
@@ -87,10 +87,7 @@ const level_names: List<Text> = ["page", "card", "badge"]
 pub const printed_names: List<Text> = ["card", "badge", "page"]
 
 fn DrawnChild.sizing(self) -> Sizing {
-  min = @min else 0
-  basis = min + (@basis_above_min else 0)
-  max = @max_above_basis.map(extra => basis + extra) else 1_000_000_000
-  Sizing { min, basis, max, grow: @grow else 1, shrink: @shrink else 1 }
+  stacked(@min else 0, @basis_above_min, @max_above_basis, @grow else 1, @shrink else 1)
 }
 
 data Lengths { min: Pixels?, basis: Pixels?, max: Pixels? }

@@ -1,5 +1,6 @@
 import ./exact_lines { stretch_all }
 import ./lines { fit, round }
+import ./sizings { stacked }
 
 fn gathered(children: [Sizing], named: Size, width: Pixels) -> List<Pixels> {
   exact = stretch_all(children, 0, width)
@@ -55,12 +56,6 @@ data DrawnSizing {
   shrink: SmallWeight,
 }
 
-fn DrawnSizing.sizing(self) -> Sizing {
-  basis = @min + @basis_above_min
-  max = basis + (@max_above_basis else 1000)
-  Sizing { min: @min, basis, max, grow: @grow, shrink: @shrink }
-}
-
 // Each child's exact share of `pixels`, with the fraction dropped. This doesn't use a line's rate.
 // A child's share is at least n if the shares at the rate that gives it just n don't pass `pixels`.
 fn whole_shares(pixels: Int, takers: [(Int, Int)]) -> List<Int> {
@@ -112,7 +107,11 @@ test "the widths are a model's, wherever those keep the limits and the twins" (
   kinds: [DrawnSizing; 5],
   slots: [KindIndex?; 7],
 ) {
-  children = slots.filter_map(slot => kinds[try slot].sizing())
+  children = slots.filter_map(slot => {
+    kind = kinds[try slot]
+    stacked(kind.min, kind.basis_above_min, kind.max_above_basis, kind.grow, kind.shrink)
+  })
+
   for width in 0..150 {
     spread = fit(children, 0, width)
     free = width - children.sum(child => child.basis)

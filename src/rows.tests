@@ -1,5 +1,5 @@
 import ./model_widths { expected_widths }
-import ./sizings { fixed }
+import ./sizings { fixed, stacked }
 
 fn widths(row: Row, width: Pixels) -> List<List<Pixels>> {
   row.lay_out(width).map(line => line.widths)
@@ -118,9 +118,7 @@ data DrawnRun {
 }
 
 fn DrawnRun.sizing(self) -> Sizing {
-  basis = @min + (@basis_above_min else 0)
-  max = @max_above_basis.map(extra => basis + extra) else units.max_number
-  Sizing { min: @min, basis, max, grow: @grow.value, shrink: @shrink.value }
+  stacked(@min, @basis_above_min, @max_above_basis, @grow.value, @shrink.value)
 }
 
 test "every width is its exact width, rounded once" (
