@@ -258,3 +258,6 @@ pub fn DrawnKit.expected_rows(self, name: Str, screen_width: Pixels) -> List<Exp
   level = level_names.find(name) else panic("the kit has only three names")
   @rows_from(level, name, name, screen_width, screen_width)
 }
+
+// The screen widths that suit these kits' lengths.
+pub type SmallScreen = Int where 0 <= it <= 100
