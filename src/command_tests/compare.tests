@@ -96,6 +96,33 @@ test "a wrapped row's notes give its largest overflow and spare room, on any lin
   })
 }
 
+test "with no tolerance, rounding half a pixel is a shift" with scenarios {
+  kit = `
+    {"layouts": {"page": {"children": [{"name": "a"}, {"name": "b"}]}}}
+    `
+  expected = """
+    # Width changes
+
+    Screen widths 400 to 403 px, with a tolerance of 0 px.
+
+    - Layout `page` shifts at 401, 403.
+
+    ## Layout `page`
+
+    ### In `page`
+
+    - `a` is wider at 401, 403 (most at 401: 200.5 → 201 px).
+    - `b` is narrower at 401, 403 (most at 401: 200.5 → 200 px).
+    - `b` moves right at 401, 403 (most at 401: 200.5 → 201 px).
+
+    """
+  with_tool(() => {
+    write_file("kit", kit)
+    expect run_command("compare kit --from 400 --to 403 --tolerance 0")
+      == CommandResult { exit_code: 1, stdout: expected }
+  })
+}
+
 // The old module gives the inner row 100.5 px, and rounding gives it 100.
 test "rounding can make an inner row overflow more" with scenarios {
   inner = `{"children": [{"name": "c", "min": 120}]}`

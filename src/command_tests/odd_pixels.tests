@@ -76,6 +76,118 @@ test "the named child gives up the odd pixels of a row that shrinks" with scenar
   })
 }
 
+test "the named child stops at its max, and the other odd pixels stay spread" with scenarios {
+  kit = `
+    {"layouts": {"bar": {"gap": "8px", "odd_pixels": "search", "children": [
+      {"name": "logo", "min": 80}, {"name": "links", "min": 200},
+      {"name": "search", "min": 140, "max": 207}, {"name": "account", "min": 96}]}}}
+    `
+  expected = """
+    screen_width,row,row_width,gap,line,spare,overflow,child,x,width
+    802,bar,802,8,1,0,0,logo,0,145
+    802,bar,802,8,1,0,0,links,153,265
+    802,bar,802,8,1,0,0,search,426,207
+    802,bar,802,8,1,0,0,account,641,161
+    803,bar,803,8,1,0,0,logo,0,145
+    803,bar,803,8,1,0,0,links,153,265
+    803,bar,803,8,1,0,0,search,426,207
+    803,bar,803,8,1,0,0,account,641,162
+    804,bar,804,8,1,0,0,logo,0,146
+    804,bar,804,8,1,0,0,links,154,266
+    804,bar,804,8,1,0,0,search,428,206
+    804,bar,804,8,1,0,0,account,642,162
+    805,bar,805,8,1,0,0,logo,0,146
+    805,bar,805,8,1,0,0,links,154,266
+    805,bar,805,8,1,0,0,search,428,207
+    805,bar,805,8,1,0,0,account,643,162
+    806,bar,806,8,1,0,0,logo,0,147
+    806,bar,806,8,1,0,0,links,155,266
+    806,bar,806,8,1,0,0,search,429,207
+    806,bar,806,8,1,0,0,account,644,162
+    807,bar,807,8,1,0,0,logo,0,146
+    807,bar,807,8,1,0,0,links,154,267
+    807,bar,807,8,1,0,0,search,429,207
+    807,bar,807,8,1,0,0,account,644,163
+
+    """
+  with_tool(() => {
+    write_file("kit", kit)
+    expect run_command("measure kit --from 802 --to 807") == CommandResult { stdout: expected }
+  })
+}
+
+test "a named child with identical siblings takes only one odd pixel" with scenarios {
+  kit = `
+    {"layouts": {"bar": {"odd_pixels": "search", "children": [
+      {"name": "a"}, {"name": "b"}, {"name": "c"}, {"name": "search"}]}}}
+    `
+  expected = """
+    screen_width,row,row_width,gap,line,spare,overflow,child,x,width
+    801,bar,801,0,1,0,0,a,0,200
+    801,bar,801,0,1,0,0,b,200,200
+    801,bar,801,0,1,0,0,c,400,200
+    801,bar,801,0,1,0,0,search,600,201
+    802,bar,802,0,1,0,0,a,0,200
+    802,bar,802,0,1,0,0,b,200,200
+    802,bar,802,0,1,0,0,c,400,201
+    802,bar,802,0,1,0,0,search,601,201
+    803,bar,803,0,1,0,0,a,0,201
+    803,bar,803,0,1,0,0,b,201,201
+    803,bar,803,0,1,0,0,c,402,200
+    803,bar,803,0,1,0,0,search,602,201
+    804,bar,804,0,1,0,0,a,0,201
+    804,bar,804,0,1,0,0,b,201,201
+    804,bar,804,0,1,0,0,c,402,201
+    804,bar,804,0,1,0,0,search,603,201
+
+    """
+  with_tool(() => {
+    write_file("kit", kit)
+    expect run_command("measure kit --from 801 --to 804") == CommandResult { stdout: expected }
+  })
+}
+
+test "a small named child can shrink to 0 px" with scenarios {
+  kit = `
+    {"layouts": {"page": {"odd_pixels": "dot", "children": [
+      {"name": "c0", "basis": 100}, {"name": "c1", "basis": 100}, {"name": "c2", "basis": 100},
+      {"name": "c3", "basis": 100}, {"name": "c4", "basis": 100}, {"name": "c5", "basis": 100},
+      {"name": "c6", "basis": 100}, {"name": "dot", "basis": 6}]}}}
+    `
+  expected = """
+    screen_width,row,row_width,gap,line,spare,overflow,child,x,width
+    698,page,698,0,1,0,0,c0,0,99
+    698,page,698,0,1,0,0,c1,99,99
+    698,page,698,0,1,0,0,c2,198,99
+    698,page,698,0,1,0,0,c3,297,99
+    698,page,698,0,1,0,0,c4,396,99
+    698,page,698,0,1,0,0,c5,495,99
+    698,page,698,0,1,0,0,c6,594,99
+    698,page,698,0,1,0,0,dot,693,5
+    699,page,699,0,1,0,0,c0,0,100
+    699,page,699,0,1,0,0,c1,100,100
+    699,page,699,0,1,0,0,c2,200,100
+    699,page,699,0,1,0,0,c3,300,100
+    699,page,699,0,1,0,0,c4,400,100
+    699,page,699,0,1,0,0,c5,500,100
+    699,page,699,0,1,0,0,c6,600,99
+    699,page,699,0,1,0,0,dot,699,0
+    700,page,700,0,1,0,0,c0,0,100
+    700,page,700,0,1,0,0,c1,100,100
+    700,page,700,0,1,0,0,c2,200,100
+    700,page,700,0,1,0,0,c3,300,100
+    700,page,700,0,1,0,0,c4,400,100
+    700,page,700,0,1,0,0,c5,500,100
+    700,page,700,0,1,0,0,c6,600,100
+    700,page,700,0,1,0,0,dot,700,0
+
+    """
+  with_tool(() => {
+    write_file("kit", kit)
+    expect run_command("measure kit --from 698 --to 700") == CommandResult { stdout: expected }
+  })
+}
+
 test "a component keeps its odd_pixels where it's used, and no row inherits it" with scenarios {
   kit = `
     {"components": {"tabs": {"odd_pixels": "more", "children": [

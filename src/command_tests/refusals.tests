@@ -3,6 +3,35 @@ import server/scenarios { CommandResult, run_command, write_file }
 import ../kit_texts { holding, kit_of, named, row_of, using }
 import ../main { with_tool }
 
+test "components that use each other are refused" with scenarios {
+  kit = `
+    {"components": {
+      "card": {"children": [{"name": "body", "use": "list"}]},
+      "list": {"children": [{"name": "item", "use": "card"}]}}}
+    `
+  with_tool(() => {
+    write_file("kit", kit)
+    expect run_command("measure kit --from 400 --to 400") == CommandResult {
+      exit_code: 2,
+      stderr: "widths: card/body/item: card is used inside itself\n",
+    }
+  })
+}
+
+test "spacing names that define each other are refused" with scenarios {
+  kit = `
+    {"spacing": {"sm": "gutter", "gutter": "sm"},
+     "layouts": {"page": {"gap": "gutter", "children": [{"name": "a"}]}}}
+    `
+  with_tool(() => {
+    write_file("kit", kit)
+    expect run_command("compare kit --from 400 --to 400") == CommandResult {
+      exit_code: 2,
+      stderr: "widths: page: the spacing \"gutter\" is defined by itself\n",
+    }
+  })
+}
+
 test "both commands refuse a breakpoint whose from is above its to" with scenarios {
   kit = `
     {"layouts": {"page": {

@@ -1,8 +1,53 @@
 // Rows that wrap, and identical siblings on different lines.
-import server/scenarios { run_command, write_file }
+import server/scenarios { CommandResult, run_command, write_file }
 import ../kit_texts { page_of, row_of }
 import ../main { with_tool }
 import ../units { Pixels }
+
+test "each line has its own spare room or overflow, and unused spacing is ignored" with scenarios {
+  kit = `
+    {"spacing": {"hair": "0.2rem", "gutter": "hair", "unused": "nothing"},
+     "layouts": {"page": {"gap": "gutter", "children": [
+       {"name": "icon", "min": 40, "max": 40}, {"name": "tag", "min": 50, "max": 60},
+       {"name": "table", "min": 500}, {"name": "note", "min": 100}]}}}
+    `
+  expected = """
+    screen_width,row,row_width,gap,line,spare,overflow,child,x,width
+    400,page,400,3,1,297,0,icon,0,40
+    400,page,400,3,1,297,0,tag,43,60
+    400,page,400,3,2,0,100,table,0,500
+    400,page,400,3,3,0,0,note,0,400
+
+    """
+  with_tool(() => {
+    write_file("kit", kit)
+    expect run_command("measure kit --from 400 --to 400") == CommandResult { stdout: expected }
+  })
+}
+
+test "a child matches a squeezed twin, even on a line with room to spare" with scenarios {
+  kit = `
+    {"layouts": {"page": {"children": [
+      {"name": "a"}, {"name": "b", "min": 400}, {"name": "c", "min": 100, "max": 100},
+      {"name": "d"}]}}}
+    `
+  expected = """
+    screen_width,row,row_width,gap,line,spare,overflow,child,x,width
+    400,page,400,0,1,0,0,a,0,0
+    400,page,400,0,1,0,0,b,0,400
+    400,page,400,0,2,300,0,c,0,100
+    400,page,400,0,2,300,0,d,100,0
+    401,page,401,0,1,0,0,a,0,1
+    401,page,401,0,1,0,0,b,1,400
+    401,page,401,0,2,301,0,c,0,100
+    401,page,401,0,2,301,0,d,100,0
+
+    """
+  with_tool(() => {
+    write_file("kit", kit)
+    expect run_command("measure kit --from 400 --to 401") == CommandResult { stdout: expected }
+  })
+}
 
 test "a child with no min can get 0 px from its twin, and a name is printed unchanged"
     with scenarios {
