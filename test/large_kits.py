@@ -14,6 +14,7 @@ import subprocess
 from fractions import Fraction
 
 LIMIT = 1_000_000_000
+HUGE = {"min": 0, "basis": LIMIT, "max": LIMIT, "grow": LIMIT, "shrink": LIMIT}
 rng = random.Random(1)
 
 
@@ -125,32 +126,6 @@ def check_naming(row, name, first, last):
         assert after["child"] == name or abs(int(before["width"]) - int(after["width"])) <= 1, after
 
 
-check(random_row(depth=2, count=4), 0, 1920)
-check(random_row(depth=0, count=1000), 1900, 1920)
-
-uneven = [
-    {"min": low, "basis": low, "max": LIMIT, "grow": grow, "shrink": 1}
-    for low, grow in [(40, 1), (70, 2), (130, 1000), (190, 0), (110, 3000)]
-]
-for count in range(5, 11):
-    children = [{"name": str(index), **rng.choice(uneven)} for index in range(count)]
-    check({"gap": "4px", "children": children}, 100, 700)
-
-huge = {"min": 0, "basis": LIMIT, "max": LIMIT, "grow": LIMIT, "shrink": LIMIT}
-for gap in (0, LIMIT):
-    children = [{"name": str(index), **huge, "min": LIMIT // 2 if index == 0 else 0} for index in range(1000)]
-    check({"gap": f"{gap}px", "children": children}, LIMIT - 2, LIMIT)
-
-# The most children that a kit may have. All but the ends have twins, and the first has no room to grow.
-children = [{"name": str(index), **huge, "basis": 5000 + index % 7} for index in range(99_999)]
-children[0]["max"] = 5000
-children.append({"name": "last", **huge, "basis": 200_000})
-check_naming({"gap": "0px", "children": children}, "last", LIMIT, LIMIT)
-
-for name in ("2", "last"):
-    check_naming({"gap": "3px", "children": children[:20] + children[-1:]}, name, 299_900, 300_400)
-
-
 def check_exact(sizings, exact_widths, width):
     children = [
         {"name": str(index), "min": low, "basis": low, "max": LIMIT, "grow": grow, "shrink": 1}
@@ -159,22 +134,6 @@ def check_exact(sizings, exact_widths, width):
     records = check({"gap": "0px", "children": children}, width, width)
     for record, exact in zip(records, exact_widths, strict=True):
         assert abs(int(record["width"]) - exact) < 1 and record["spare"] == "0", record
-
-
-# Each line has seven twins of the child that ends the line above, so an error would grow sevenfold on each.
-grid = [(124_000_000 - max(index - 7, 0) // 8, 1) for index in range(100_000)]
-check_exact(grid, [Fraction(LIMIT - 1, 8)] * len(grid), LIMIT - 1)
-
-# Each line begins with a twin of the child that ends the line above, and makes the fractions 30 bits longer.
-kinds = [(330_000_000 - 1000 * index, 999_999_937 - index**2 % 101) for index in range(2001)]
-chain, exact_widths = [], []
-for start in range(0, len(kinds) - 1, 2):
-    line, held = kinds[start : start + 3], exact_widths[-1:]
-    free = line[len(held) :]
-    rate = Fraction(LIMIT - sum(held) - sum(low for low, _ in free)) / sum(grow for _, grow in free)
-    chain += line
-    exact_widths += held + [low + grow * rate for low, grow in free]
-check_exact(chain, exact_widths, LIMIT)
 
 
 def check_refused_cheaply(components):
@@ -186,10 +145,72 @@ def check_refused_cheaply(components):
         assert "more than 100000 children" in refused.stderr, refused.stderr
 
 
-# Expanding even the first 100,000 children of the second kit would take 100 GB for their paths.
-for count, padding in [(20, ""), (500, "x" * 2000)]:
-    doubling = {
-        f"c{index}": {"children": [{"name": name + padding, "use": f"c{index + 1}"} for name in "ab"]}
-        for index in range(1, count)
-    }
-    check_refused_cheaply({**doubling, f"c{count}": {"children": [{"name": "a"}, {"name": "b"}]}})
+def test_random_rows():
+    check(random_row(depth=2, count=4), 0, 1920)
+    check(random_row(depth=0, count=1000), 1900, 1920)
+
+
+def test_wrapped_twins_with_uneven_weights():
+    uneven = [
+        {"min": low, "basis": low, "max": LIMIT, "grow": grow, "shrink": 1}
+        for low, grow in [(40, 1), (70, 2), (130, 1000), (190, 0), (110, 3000)]
+    ]
+    for count in range(5, 11):
+        children = [{"name": str(index), **rng.choice(uneven)} for index in range(count)]
+        check({"gap": "4px", "children": children}, 100, 700)
+
+
+def test_largest_lengths_and_weights():
+    for gap in (0, LIMIT):
+        children = [{"name": str(index), **HUGE, "min": LIMIT // 2 if index == 0 else 0} for index in range(1000)]
+        check({"gap": f"{gap}px", "children": children}, LIMIT - 2, LIMIT)
+
+
+def test_odd_pixels():
+    # The most children that a kit may have. All but the ends have twins, and the first has no room to grow.
+    children = [{"name": str(index), **HUGE, "basis": 5000 + index % 7} for index in range(99_999)]
+    children[0]["max"] = 5000
+    children.append({"name": "last", **HUGE, "basis": 200_000})
+    check_naming({"gap": "0px", "children": children}, "last", LIMIT, LIMIT)
+
+    for name in ("2", "last"):
+        check_naming({"gap": "3px", "children": children[:20] + children[-1:]}, name, 299_900, 300_400)
+
+
+def test_rounding_errors_dont_multiply():
+    """Each line has seven twins of the child that ends the line above, so an error would grow sevenfold on each."""
+    grid = [(124_000_000 - max(index - 7, 0) // 8, 1) for index in range(100_000)]
+    check_exact(grid, [Fraction(LIMIT - 1, 8)] * len(grid), LIMIT - 1)
+
+
+def test_long_fractions_stay_exact():
+    """Each line begins with a twin of the child that ends the line above, and makes the fractions 30 bits longer."""
+    kinds = [(330_000_000 - 1000 * index, 999_999_937 - index**2 % 101) for index in range(2001)]
+    chain, exact_widths = [], []
+    for start in range(0, len(kinds) - 1, 2):
+        line, held = kinds[start : start + 3], exact_widths[-1:]
+        free = line[len(held) :]
+        rate = Fraction(LIMIT - sum(held) - sum(low for low, _ in free)) / sum(grow for _, grow in free)
+        chain += line
+        exact_widths += held + [low + grow * rate for low, grow in free]
+    check_exact(chain, exact_widths, LIMIT)
+
+
+def test_too_many_children_are_refused_cheaply():
+    """Expanding even the first 100,000 children of the second kit would take 100 GB for their paths."""
+    for count, padding in [(20, ""), (500, "x" * 2000)]:
+        doubling = {
+            f"c{index}": {"children": [{"name": name + padding, "use": f"c{index + 1}"} for name in "ab"]}
+            for index in range(1, count)
+        }
+        check_refused_cheaply({**doubling, f"c{count}": {"children": [{"name": "a"}, {"name": "b"}]}})
+
+
+if __name__ == "__main__":
+    test_random_rows()
+    test_wrapped_twins_with_uneven_weights()
+    test_largest_lengths_and_weights()
+    test_odd_pixels()
+    test_rounding_errors_dont_multiply()
+    test_long_fractions_stay_exact()
+    test_too_many_children_are_refused_cheaply()
