@@ -1,59 +1,101 @@
 # Stretchy Component Widths
 
-`widths` works out the widths in an interface kit's nested rows, and finds the screen widths at
-which customers' layouts would shift if they moved to it from the kit's old Python module.
+This program is for someone who sells interface components, with measurements for every screen
+width. The components and the customers' layouts are rows of children, which have minimums and
+maximums and may hold rows of their own. Together they make a *kit*.
 
-The old module, legacy/kit_widths.py, shares out room in one pass, so it leaves a gap or an overflow
-when a child reaches its limit. This command redistributes that room, wraps rows that don't fit, and
-rounds to whole pixels. It calls the old module for spacing values and for the old measurements.
+An old Python module, legacy/kit_widths.py, made the measurements that customers have today. It
+shares out a row's room in one pass, so it leaves a gap or an overflow when a child reaches its
+limit. The `widths` command gives that room to the other children, wraps rows that don't fit, and
+rounds to whole pixels. Its main job is to tell you at which screen widths each layout would shift
+if you moved to the new measurements, and how.
 
 ## Running it
-Building needs Python 3.11 or later and a C compiler. Keep the folder widths.foreign beside the
-program.
+Building needs Python 3.11 or later and a C compiler. It makes the program and a folder named
+widths.foreign, which has to stay beside it.
 
     stet build -o tmp/widths
-    tmp/widths compare example/kit.json
-    tmp/widths compare example/kit.json --from 600 --to 1200 --tolerance 4
-    tmp/widths measure example/kit.json --from 400 --to 400
 
-Both commands try every screen width from `--from` (320) to `--to` (1920), on each layout and on
-each component by itself. They exit with 2 if the command line or the kit is wrong.
+This small kit, example/shop.json, has one layout with three children:
 
-**compare** prints change notes in Markdown, and exits with 1 if anything shifts. They say where each
-layout shifts, and then what changes, grouped by component. Here are a few of the lines:
+    {
+      "spacing": { "sm": "0.5rem" },
+      "layouts": {
+        "shop": {
+          "gap": "sm",
+          "children": [
+            { "name": "logo", "min": 80, "max": 160 },
+            { "name": "search", "min": 160 },
+            { "name": "cart", "min": 96, "grow": 0 }
+          ]
+        }
+      }
+    }
 
-    - Layout `clinic` shifts at 320–387, 721–1920.
+Compare its old and new measurements:
 
-    ## Component `toolbar`
+    tmp/widths compare example/shop.json
 
-    ### In `clinic/header`
+That prints these change notes, in Markdown:
 
-    - `account` wraps to a later line at 320–331 (most at 320: line 2).
-    - `account` moves right at 721–1920 (most at 1200: 982 → 1104 px).
+    # Width changes
 
-A child's position on the screen is its own `x` plus that of every child that holds it, so moves
-that are each within the tolerance can add up to a shift:
+    Screen widths 320 to 1920 px, with a tolerance of 2 px.
 
-    - `button` moves right on the screen at 400 (most at 400: 292 → 300 px).
+    - Layout `shop` shifts at 320–351, 517–1920.
 
-Something that moves as a whole is noted once. So this note leaves out the screen widths at which
-the child, or one that holds it, is already noted as wrapping or moving.
+    ## Layout `shop`
 
-A change is a shift if it's more than `--tolerance`, which is 2 px by default. The old widths have
-fractions and the new ones don't, and there's no other allowance for that. Rounding can add up in
-deeply nested rows, and so pass a small tolerance.
+    ### In `shop`
+
+    - `logo` is wider at 320–351 (most at 351: 80 → 132 px).
+    - `search` is wider at 320–351, 517–1920 (most at 1920: 944 → 1648 px).
+    - `search` moves right at 320–351 (most at 351: 88 → 140 px).
+    - `cart` wraps to a later line at 320–351 (most at 320: line 2).
+    - `cart` moves right at 517–1920 (most at 1920: 1120 → 1824 px).
+    - The row has more spare room at 320–351 (most at 351: 0 → 255 px).
+    - The row has less spare room at 517–1920 (most at 1920: 704 → 0 px).
+    - The row overflows less at 320–349 (most at 320: 32 → 0 px).
+
+Up to 351 px the three children don't fit, so `cart` now wraps where it used to overflow. On wide
+screens `logo` stops at its maximum, and `search` now takes the room that used to be left empty.
+example/kit.json is a larger kit, with components.
+
+## The commands
+Both commands try every screen width from `--from` (320 by default) to `--to` (1920), on each layout
+and on each component by itself. They exit with 2 if the command line or the kit is wrong.
+
+**compare** says where each layout shifts, and then what changes, under the component or layout that
+defines each row. It exits with 1 if anything shifts, and with 0 if nothing does.
+
+- A change in a width, a position, spare room or overflow is a shift if it's more than
+  `--tolerance`, which is 2 px by default. Wrapping and being hidden are always shifts.
+- The old widths have fractions and the new ones don't, and there's no other allowance for that.
+  Rounding can add up in deeply nested rows, and so pass a small tolerance.
+- A child's position on the screen is its own plus that of every child that holds it. So moves that
+  are each within the tolerance can add up to a shift, which is noted as a move "on the screen".
+  That note leaves out the screen widths at which the child, or one that holds it, is already noted
+  as wrapping or moving.
 
 **measure** prints the new measurements as CSV, with a record for each child at each screen width.
+`tmp/widths measure example/shop.json --from 351 --to 352` prints:
+
+    screen_width,row,row_width,gap,line,spare,overflow,child,x,width
+    351,shop,351,8,1,0,0,logo,0,132
+    351,shop,351,8,1,0,0,search,140,211
+    351,shop,351,8,2,255,0,cart,0,96
+    352,shop,352,8,1,0,0,logo,0,80
+    352,shop,352,8,1,0,0,search,88,160
+    352,shop,352,8,1,0,0,cart,256,96
+
 `x` is from the left edge of the child's row. `spare` and `overflow` are for its whole line, and are
 at the right. A row with no children to show has one record, with its last three cells empty. Names
 are quoted where CSV needs it, but **a spreadsheet may evaluate a name such as `=1+1`.**
 
-    screen_width,row,row_width,gap,line,spare,overflow,child,x,width
-    400,toolbar,400,8,1,0,0,logo,0,82
-
 ## A kit
-A kit is a JSON file like example/kit.json. `spacing` gives names to lengths (`"8px"`, or `"0.5rem"`
-at 16 px to the rem) or to other names. `components` and the customers' `layouts` are named rows.
+A kit is a JSON file. `components` and the customers' `layouts` are named rows. `spacing` gives names
+to lengths (`"8px"`, or `"0.5rem"` at 16 px to the rem) or to other names. The old module looks those
+up, so they mean what they did before.
 
 | A row's field | Meaning | Default |
 |-|-|-|
@@ -138,9 +180,7 @@ the menu and tightens the gap:
 
 The old module ignores breakpoints, so `compare` notes what they change like any other change. Being
 hidden is a shift whatever the tolerance. At those screen widths nothing else is noted about the
-child, or about anything inside it:
-
-    - `menu` is hidden at 320–599.
+child, or about anything inside it. For this kit, it says "`menu` is hidden at 320–599".
 
 Whatever `--from` and `--to` are, both commands refuse a kit if a breakpoint's `from` is above its
 `to`, or if a child's limits in force contradict each other at any width, even one where it's
@@ -178,88 +218,61 @@ Both commands refuse a kit if `odd_pixels` is null, isn't text, or isn't the nam
 row's own children, as in "page: no child is named search".
 
 ## What's proved
-For every row at every width, whenever the calculation returns (`Row.lay_out`, in src/rows.stet):
-- On each line, children + gaps + spare room − overflow is exactly the row's width.
-- No child is below its minimum or above its maximum.
-- Identically configured siblings differ by at most one pixel, even on different lines.
-- A line has spare room only if each child on it is as wide as it can grow, or has an identical
-  sibling on a line with no spare room.
-- A line overflows only if each child on it that can shrink is at its minimum. If the row may wrap,
-  that line has just one child.
-- Wrapping keeps every child, in order. A row that can shrink to fit stays on one line, and a line
-  ends only when the next child wouldn't fit, even with all of them shrunk.
-- The children on a line grow or shrink at one rate, in pixels for each unit of weight. Each gets
-  its share at that rate, rounded up or down, or stops at its limit. This leaves out a child that
-  matches an identical sibling on another, full line, and the child that takes the odd pixels.
-- In a wrapped row, the widths are rounded from exact ones as "Wrapped rows" says. So each is less
-  than a pixel from its exact width, and a line has spare room only if the exact widths leave some.
-  Identical siblings have equal exact widths. That those are the tightest line's is only tested.
-- If a row is on one line and names a child for its odd pixels, the other children's shares have
-  their fractions dropped. This leaves out a row whose named child can't grow or shrink any further,
-  or has an identical sibling and already has one odd pixel.
-- Naming a child never changes that row's line breaks, spare room or overflow, and changes no other
-  child of that row by more than a pixel in width. Rows inside those children can change by more,
-  since one pixel can decide whether they wrap.
-- Naming a child changes nothing if the row is on more than one line, or if the child's weight is 0
-  (`grow` if the row is growing, `shrink` if it's shrinking).
+SPEC.md's three promises are proved for every row at every width:
+1. **On each line, the children, the gaps and the spare room or overflow account for the row's width
+   exactly.**
+2. **No child goes below its minimum or above its maximum.**
+3. **Identically configured siblings in one row differ by at most one pixel,** even on different
+   lines.
 
-For nested rows, whenever the calculation returns (`Layout.measure`, in src/layouts.stet):
-- The outer row has the screen's width, and an inner row has the width of the child that holds it.
-- A row is laid out exactly as if it had been written with the values in force and without its
-  hidden children, going by the screen's width or by its own. If the child that it names for its odd
-  pixels is hidden, it names none.
-- Each child gets its own width and line from that layout. One that's hidden, or inside a hidden
-  child, gets neither.
-- Each line's first child is at `x` = 0, and each other is one gap after the child before it.
+The proofs are about what the program works out, and not about reading the file or printing. They
+show that measuring never loops forever, but not that it never panics. These are proved too:
 
-Both calculations are proved never to loop forever.
+- **No room is wasted.** A child leaves room that it could take only if it has an identical sibling
+  on a full line. A line overflows only by what can't shrink or wrap.
+- **Wrapping keeps every child, in order,** and each line holds as many as can shrink to fit.
+- **Room is shared by weight,** to within a pixel, as far as limits allow. That leaves out a child
+  that matches an identical sibling on another line, and one that takes the odd pixels. A wrapped
+  row is rounded as "Wrapped rows" says, from exact widths in which identical siblings are equal.
+- **On one line, the named child gets all the odd pixels,** unless its limits, a weight of 0 or an
+  identical sibling stops it. Naming it does nothing if that weight is 0 or the row has wrapped. It
+  never changes that row's line breaks, spare room or overflow, or a sibling's width by more than a
+  pixel. Rows inside can change by more, since one pixel can decide whether they wrap.
+- **Nested rows and breakpoints keep these rules.** An inner row has the width of the child that
+  holds it. Each row is laid out as if it had been written with the values in force and without its
+  hidden children, starting at the left with one gap between neighbors.
+- **A child's limits are refused exactly if they contradict each other,** by themselves or at some
+  width, and the narrowest such width is found. An accepted row keeps its `wrap`, `by` and
+  `odd_pixels`, and its children's limits, bases, weights and breakpoints. A kit is found too large
+  only if it has more than 100,000 children.
+- **You can rely on a screen width that `compare` doesn't list.** No child is hidden or wraps there,
+  and no child's width or position on the screen changes by more than the tolerance, at any depth.
+- **At each screen width, a child is compared with its own old measurements.** A hidden child is
+  found to be hidden, and nothing else is found about it or what's inside it. A move on the screen
+  is found only if it passes the tolerance, and neither that child nor one that holds it is
+  otherwise found to wrap or move.
 
-For each row of a kit, once its JSON has been decoded (`RowJson.resolve`, in src/kits.stet):
-- It keeps its `wrap` and `by`, and its children in order, each with its own limits, basis, weights
-  and breakpoints.
-- The child that takes its odd pixels is the one that `odd_pixels` names. Without that field, there
-  is none.
-- No child has contradictory limits in force at any width.
-- A child's limits are refused only if they contradict each other, by themselves or at some width.
-  The check finds the narrowest such width.
-
-A kit is found too large only if it has more than 100,000 children (`KitJson.check_size`, in
-src/kits.stet).
-
-For a layout's comparison with the old module (`compare`, in src/shifts.stet):
-- At each screen width in the range that isn't listed as shifting, no child is hidden or wraps, and
-  no child's width or position on the screen changes by more than the tolerance, however deep it is.
-
-At any one screen width of that comparison (`Snapshot.shifts`, in src/changes.stet):
-- A change in a child's width or `x` has the old and new values of that same child, whichever
-  siblings are hidden.
-- Nothing is found about what's inside a hidden child. Any other child is found to be hidden exactly
-  if it is, and then nothing else is found about it.
-- A move on the screen is never found for a child if it, or one that holds it, is also found to wrap
-  or move.
-- A move on the screen has the child's old and new positions, and they're more than the tolerance
-  apart.
-
-The proofs stop there. They don't cover how rows are found in a kit, the rest of the comparison with
-the old module, or anything that's printed.
+The claims are on `Row.lay_out` (src/rows.stet), `Layout.measure` (src/layouts.stet), `compare`
+(src/shifts.stet) and `Snapshot.shifts` (src/changes.stet), and in src/responsive_children.stet,
+src/kit_resolving.stet and src/kit_sizes.stet.
 
 ## What's checked at run time
-Indexes, lookups and arithmetic, that a common divisor or denominator divides exactly, and that the
-old module finds the same rows and the same number of children as this program. If one of these
-fails, the command panics and exits with 101.
+The program checks its indexes, lookups and arithmetic as it runs, and that the old module finds the
+same rows and the same number of children as it does. If a check fails, the command panics and exits
+with 101.
 
 ## What's only tested
-- That it's the tightest line that sets the exact width of identical siblings on different lines.
+- It's only tested that the tightest line is the one that sets the width of identical siblings.
   Generated rows have to match a model in exact fractions to the pixel (src/model_widths.tests).
-- Which odd pixels a named child takes if it can't take them all (src/odd_pixels.tests).
-- Decoding a kit, its defaults and refusals, reading a row's gap and its own breakpoints, and which
-  child holds which row. `measure`'s whole output is compared with what generated kits mean, with
-  and without breakpoints and `odd_pixels` (src/drawn_kits.tests).
-- That very many breakpoints are quick to read (test/many_breakpoints.py).
-- That every shift gets its note, that the other notes are right, that only widths with a shift are
-  listed, and collecting and writing the notes. `compare`'s whole output and its exit code are
-  compared with a plain model's on the same kits (src/model_notes.tests).
-- That every kit with more than 100,000 children is refused, and quickly.
-- The command line's defaults and errors.
-- The Python module, including the spacing lookup.
-- That what the built program prints keeps the rules on large kits (test/large_kits.py).
+- So is which odd pixels a named child takes if it can't take them all (src/odd_pixels.tests).
+- Reading a kit is otherwise only tested: its JSON, defaults and gaps, a row's own breakpoints, which
+  child holds which row, and the refusals, including that of every kit that's too large.
+- So is all that's printed. `measure`'s whole output is compared with what generated kits mean
+  (src/drawn_kits.tests). `compare`'s is compared with a plain model's (src/model_notes.tests), which
+  checks that every shift gets the right note and that no other width is listed.
+- The command line and the Python module, including its spacing lookup, have only tests.
+- Scripts in test/ check that the built program keeps the rules on large kits, and is quick to read
+  very many breakpoints and to refuse a kit that's too large.
+
+`stet prove` checks the proofs, and `stet test --scripts` runs all the tests. Those that run a whole
+command are in src/command_tests/, by subject.
