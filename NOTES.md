@@ -18,13 +18,13 @@ None.
   gives them, and their neighbors share the room that this frees. A line that the exact widths fill
   has no spare room, and every child is less than a pixel from its exact width, unless it takes its
   row's odd pixels.
-- **Odd pixels.** If a row is on one line, and the child that its `odd_pixels` names is shown and has
-  a weight in the direction that the row stretches, each other child grows or shrinks by its exact
-  share with the fraction dropped, and the named child takes what's left. It stops at its limits,
-  and if it has an identical sibling, at one odd pixel. It then has those of the leftmost children,
-  and the rest stay where they'd be if no child were named. Any other row is measured as if it named
-  no child. Naming one never changes that row's line breaks, spare room or overflow, and changes no
-  other child of that row by more than a pixel in width.
+- **Odd pixels.** If a row is on one line, and the child that its `odd_pixels` names is shown and
+  has a weight in the direction that the row stretches, each other child grows or shrinks by its
+  exact share with the fraction dropped, and the named child takes what's left. It stops at its
+  limits, and if it has an identical sibling, at one odd pixel. It then has those of the leftmost
+  children, and the rest stay where they'd be if no child were named. Any other row is measured as
+  if it named no child. Naming one never changes that row's line breaks, spare room or overflow, and
+  changes no other child of that row by more than a pixel in width.
 - **Breakpoints.** At every width, a row is measured exactly as if it had been written with the
   values in force and without its hidden children. The rules above are about that row.
 - **Shifts.** The change notes list every screen width in the range at which a layout shifts, and no

@@ -93,9 +93,9 @@ at the right. A row with no children to show has one record, with its last three
 are quoted where CSV needs it, but **a spreadsheet may evaluate a name such as `=1+1`.**
 
 ## A kit
-A kit is a JSON file. `components` and the customers' `layouts` are named rows. `spacing` gives names
-to lengths (`"8px"`, or `"0.5rem"` at 16 px to the rem) or to other names. The old module looks those
-up, so they mean what they did before.
+A kit is a JSON file. `components` and the customers' `layouts` are named rows. `spacing` gives
+names to lengths (`"8px"`, or `"0.5rem"` at 16 px to the rem) or to other names. The old module
+looks those up, so they mean what they did before.
 
 | A row's field | Meaning | Default |
 |-|-|-|
@@ -265,11 +265,11 @@ with 101.
 - It's only tested that the tightest line is the one that sets the width of identical siblings.
   Generated rows have to match a model in exact fractions to the pixel (src/model_widths.tests).
 - So is which odd pixels a named child takes if it can't take them all (src/odd_pixels.tests).
-- Reading a kit is otherwise only tested: its JSON, defaults and gaps, a row's own breakpoints, which
-  child holds which row, and the refusals, including that of every kit that's too large.
+- Reading a kit is otherwise only tested: its JSON, defaults and gaps, a row's own breakpoints,
+  which child holds which row, and the refusals, including that of every kit that's too large.
 - So is all that's printed. `measure`'s whole output is compared with what generated kits mean
-  (src/drawn_kits.tests). `compare`'s is compared with a plain model's (src/model_notes.tests), which
-  checks that every shift gets the right note and that no other width is listed.
+  (src/drawn_kits.tests). `compare`'s is compared with a plain model's (src/model_notes.tests),
+  which checks that every shift gets the right note and that no other width is listed.
 - The command line and the Python module, including its spacing lookup, have only tests.
 - Scripts in test/ check that the built program keeps the rules on large kits, and is quick to read
   very many breakpoints and to refuse a kit that's too large.
