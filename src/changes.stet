@@ -145,9 +145,6 @@ fn compare_row(
       if child_of(change) is some(c) { c < child }
     }
 
-    invariant are_screen_shifts(shifts, on_screen, tolerance)
-    invariant are_about_own(shifts, before, after)
-
     if entry is some(place) {
       compared = compare_child(child, before.boxes[child], place, holder, tolerance)
       shifts.extend(compared.shifts)

@@ -160,6 +160,7 @@ pub proof fn refitting_widens_the_rest(before: ExactLine, after: ExactLine, at: 
   limits_apply(before, at)
   limits_apply(after, at)
   if before.rate.is_at_most(after.rate) {
+    // The child isn't held, so it follows the rate up.
     tighter_is_narrower(before, at, after, at)
   } else {
     // At a lower rate no child is wider, so the line is only still full if none is narrower.

@@ -122,7 +122,6 @@ pub fn stretch(
   } by {
     if entry is some(given) {
       prove shares.tops[i].value() == 0
-      prove tops[i].value() == starts[i].value() * factor.value()
       scaling_keeps_value(given, starts[i].value(), bottom.value(), factor.value())
     }
   }
@@ -146,12 +145,5 @@ pub fn stretch_all(children: [Sizing], gap: Pixels, width: Pixels) -> ExactLine 
   claim result.children == children and result.room == room_for(children, gap, width)
   claim result.fits_if_it_can() and every held in result.held { held is none }
 
-  line = stretch(children, List.filled(children.size, none), gap, width)
-  prove every i, child in children {
-    if line.overflows() { line.width(i).is_at_most(Fraction.whole(child.smallest())) }
-  } by {
-    limits_apply(line, i)
-  }
-
-  line
+  stretch(children, List.filled(children.size, none), gap, width)
 }

@@ -155,7 +155,6 @@ pub fn Row.lay_out(self, width: Pixels) -> List<Line> {
     exact = exact_lines.stretch_all(group, @gap, width)
     rounded = lines.round(exact)
     proof lines.unheld_children_have_shares(rounded)
-    prove group == @children and lines.is_sound(rounded, @gap, width)
     return [odd_pixels.gather(rounded, exact.rate, named)]
   }
 

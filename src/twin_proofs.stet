@@ -207,7 +207,6 @@ proof fn unheld_has_own_share(line: Line, child: Sizing, twins: Map<Sizing, Twin
         and (line.spare == 0 or line.widths[i] == child.largest())
     }
   } by {
-    prove line.exact.held[i] is none
     lines.rounding_follows_rate(child, line.widths[i], line.exact.width(i), line.exact.rate)
   }
 }

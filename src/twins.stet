@@ -53,7 +53,6 @@ fn enqueue(edit pending: List<Frozen<Pending>>, take item: Frozen<Pending>) {
   at = pending.partition_point(other => not other.line.rate.is_below(rate))
   prove at == pending.size or pending[at].line.rate.is_at_most(rate)
   prove every i in 0..at { rate.is_at_most(pending[i].line.rate) }
-  prove every i in at..pending.size { pending[i].line.rate.is_at_most(rate) }
   pending.insert(at, item)
 }
 
